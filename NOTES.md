@@ -1,0 +1,15 @@
+# Notes
+
+## Open questions
+- **What if nobody can tell whether a mail went out?** The relay's last reply can be lost, or the run can be killed just after it. SMTP can't give "exactly one" then. The mail is sent again with the same Message-ID, which many mailboxes show once, because a copy does less harm than a breach that nobody hears of.
+- **How small must the state file be?** It keeps the id of every commit, about 45 bytes each, since a forgotten commit would count again when it's rebuilt. It also keeps the latest symbols of each section that has a budget.
+- **Should a new branch inherit its parent's breach?** It doesn't, since the command isn't told the parent. A branch that starts over budget gets a breach mail of its own.
+- **What if builds finish out of order?** Commits count in the order that their runs happen, since the command doesn't read the repository.
+
+## Rules that must always hold
+1. A section's breach and recovery mails alternate, starting with a breach, so one episode sends one of each.
+2. A section that's over budget is in breach once its commit is handled.
+3. A section in breach recovers only at or below its budget minus the margin.
+4. Size changes are exact numbers of bytes, and never overflow.
+5. A commit that's seen twice changes nothing.
+6. No mail is lost: the state file records a breach or a recovery only after the relay has accepted its mail for every owner.
