@@ -1,0 +1,46 @@
+test "reads sections and their symbols, in decimal or hex" {
+  sizes = parse(".text 1000\r\n\n  .boot\t0x1F0\n.text 0x10 main\n.text  7  operator new(int) ")
+  expect sizes == Map.of_pairs([
+    (
+      ".text",
+      Measurement { size: 1000, symbols: Map.of_pairs([("main", 16), ("operator new(int)", 7)]) },
+    ),
+    (".boot", Measurement { size: 496 }),
+  ])
+}
+
+test "symbols that share a name are added up within their section" {
+  sizes = parse("a 9\nb 9\na 2 init\nb 1 init\na 3 init\n")
+  expect sizes.get("a")?.symbols.get("init") == 5
+  expect sizes.get("b")?.symbols.get("init") == 1
+}
+
+test "the largest size is read exactly" {
+  expect parse("a 9223372036854775807").get("a")?.size == Int.max_value()
+}
+
+test "a size that isn't a whole number of bytes in range is refused" {
+  size = each("", "-1", "+1", "1.5", "4K", "0x", "9223372036854775808", "0x8000000000000000")
+  expect parse("a 1\nb {size}") fails BadLine { number: 2, problem: :bad_size }
+}
+
+test "each other mistake is reported with its line" {
+  expect parse("a 1\n\na 1") fails BadLine { number: 3, problem: :repeated_section }
+  expect parse("a 1 main") fails BadLine { number: 1, problem: :unknown_section }
+  expect parse(concat(["a 1\n", [u8(0xff)]])) fails BadLine { number: 2, problem: :not_utf8 }
+  expect parse("a 1\na 9223372036854775807 f\na 1 f") fails BadLine {
+    number: 3,
+    problem: :symbol_too_large,
+  }
+}
+
+test "a damaged input is read or refused" (position: u16, new_byte: u8) {
+  var input = copy ".text 0x100\n.text 16 größe\n.boot 7\n".bytes
+  input[Int(position) % input.size] = new_byte
+  sizes = parse(input) catch e {
+    expect 1 <= e.number <= 4
+    return
+  }
+
+  expect sizes.size >= 1
+}
