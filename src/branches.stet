@@ -1,0 +1,68 @@
+// What's remembered about one branch, and how a commit changes it.
+import ./config { Config }
+import ./sections { Section }
+import ./sizes { Sizes }
+
+pub type Branch {
+  pub readonly commits: Set<Text> = Set(),
+  pub readonly sections: Map<Text, Section> = Map(),
+}
+
+// Counting a section that wasn't measured as empty would end its breach on a broken build step.
+pub data Unmeasured { section: Text }
+
+pub fn Branch.new() -> Branch {
+  claim result.commits.is_empty() and result.sections.is_empty()
+
+  Branch {}
+}
+
+pub fn Branch.is_in_breach(self, name: Str) -> Bool {
+  @sections.get(name) is some(section) and section.is_in_breach()
+}
+
+// Checks a commit's sizes against the budgets, and queues the mails that are due.
+pub fn Branch.handle(edit self, commit: Str, sizes: Sizes, config: Config) {
+  spec is_new = not (old @commits).has(commit)
+
+  // A commit that's seen twice changes nothing, and none is forgotten.
+  claim if not is_new or fails { identical(self, old self) }
+  claim if succeeds { @commits.has(commit) }
+  claim every seen in old @commits { @commits.has(seen) }
+
+  // A commit is only refused if it lacks a size.
+  claim succeeds == (not is_new or every name, _ in config.sections { sizes.has(name) })
+
+  // A section is in breach if it's over budget, or was in breach and hasn't cleared the margin.
+  claim if succeeds and is_new {
+    every name, policy in config.sections {
+      limits = policy.limits.value
+      sizes.get(name) is some(measured)
+        and @is_in_breach(name)
+          == (measured.size > limits.budget
+            or ((old self).is_in_breach(name) and measured.size > limits.budget - limits.margin))
+    }
+  }
+
+  if @commits.has(commit) { return }
+  for name, _ in config.sections {
+    if not sizes.has(name) { fail Unmeasured { section: name } }
+  }
+
+  for name, policy in config.sections {
+    invariant every other, rule in config.sections {
+      sizes.get(other) is some(measured)
+        and if _rest.has(other) {
+          @is_in_breach(other) == (old self).is_in_breach(other)
+        } else {
+          @is_in_breach(other)
+            == rule.limits.value.is_breached(measured.size, (old self).is_in_breach(other))
+        }
+    }
+
+    measurement = sizes.get(name) else panic("every section has a size")
+    @sections.get_or_insert(name, Section.new()).measure(commit, measurement, policy.limits.value)
+  }
+
+  @commits.add(commit)
+}
