@@ -1,6 +1,7 @@
 // What's remembered about one section on one branch: whether it's in breach, and the mails that its
 // owners are still owed.
 import ./budgets { ByteCount, Limits }
+import ./config { Email, Owners }
 import ./growth { Growth }
 import ./sizes { Measurement }
 
@@ -77,6 +78,56 @@ pub fn Section.measure(edit self, commit: Str, measurement: Measurement, limits:
   }
 
   @baseline = Baseline { commit, measurement }
+}
+
+// Returns the owners whose next mail is the one at `index`. So an owner who can't be reached gets
+// no mail out of order, and doesn't hold up the others.
+pub fn Section.due_to(self, index: Size, owners: Owners) -> List<Email> {
+  require index < @outbox.size
+  claim every owner in result { owners.has(owner) }
+  claim every owner in owners {
+    result.has(owner)
+      == (not @outbox[index].accepted_for.has(owner)
+        and every earlier in 0..index { @outbox[earlier].accepted_for.has(owner) })
+  }
+
+  owners.filter(owner => {
+    not @outbox[index].accepted_for.has(owner)
+      and @outbox[..index].all(earlier => earlier.accepted_for.has(owner))
+  })
+}
+
+pub fn Section.note_accepted(edit self, index: Size, owners: [Text]) {
+  require index < @outbox.size
+  claim @is_breach_recorded == old @is_breach_recorded and @outbox.size == old @outbox.size
+  claim every i, was in old @outbox {
+    @outbox[i].notice == was.notice
+      and @outbox[i].accepted_for
+        == if i == index { was.accepted_for + owners } else { was.accepted_for }
+  }
+
+  @outbox[index].accepted_for.extend(owners)
+}
+
+// If every owner has the oldest waiting mail, records its breach or recovery and returns true.
+pub fn Section.record_oldest(edit self, owners: Owners) -> Bool {
+  claim result
+    == ((old @outbox).first() is some(oldest)
+      and every owner in owners { oldest.accepted_for.has(owner) })
+  claim if result {
+    @outbox == (old @outbox)[1..] and @is_breach_recorded != old @is_breach_recorded
+  } else {
+    identical(self, old self)
+  }
+
+  // Sending mail never starts or ends a breach.
+  claim @is_in_breach() == (old self).is_in_breach()
+
+  oldest = @outbox.first() else return false
+  if not owners.all(owner => oldest.accepted_for.has(owner)) { return false }
+
+  @is_breach_recorded = @outbox.remove(0).notice.kind == :breach
+  true
 }
 
 fn Section.symbols_that_grew(self, now: Measurement) -> List<Growth> {

@@ -39,3 +39,29 @@ test "growth is measured from the commit before, even if that sent no mail" {
     },
   ]
 }
+
+const owners: Owners = ["ann@fw.test", "bob@fw.test"]
+
+test "an owner isn't due a recovery before the breach" {
+  var section = section_after([2000, 0])
+  expect section.due_to(0, owners) == owners
+  expect section.due_to(1, owners).is_empty()
+
+  section.note_accepted(0, ["bob@fw.test"])
+  expect section.due_to(0, owners) == ["ann@fw.test"]
+  expect section.due_to(1, owners) == ["bob@fw.test"]
+}
+
+test "a breach is recorded once every owner has its mail" {
+  var section = section_after([2000])
+  section.note_accepted(0, ["ann@fw.test"])
+  expect not section.record_oldest(owners)
+  expect section.is_in_breach() and not section.is_breach_recorded
+
+  section.note_accepted(0, ["bob@fw.test"])
+  expect section.record_oldest(owners)
+  expect section.is_breach_recorded and section.outbox.is_empty()
+
+  section.measure("c1", Measurement { size: 0 }, limits)
+  expect section.queued() == "recovery c1"
+}
