@@ -1,5 +1,5 @@
 // What's remembered about one branch, and how a commit changes it.
-import ./config { Config }
+import ./config { Config, Owners }
 import ./sections { Section }
 import ./sizes { Sizes }
 
@@ -65,4 +65,27 @@ pub fn Branch.handle(edit self, commit: Str, sizes: Sizes, config: Config) {
   }
 
   @commits.add(commit)
+}
+
+pub fn Branch.section(self, name: Str) -> read Section {
+  @sections.get(name) else panic("only sections of this branch are asked for")
+}
+
+pub fn Branch.note_accepted(edit self, name: Str, index: Size, owners: [Text]) {
+  claim @commits == old @commits
+  claim every other: Text { @is_in_breach(other) == (old self).is_in_breach(other) }
+
+  edit section = @sections.get(name) else panic("the mail came from this section")
+  section.note_accepted(index, owners)
+}
+
+// Records each of the section's mails that every owner has. Returns whether there were any.
+pub fn Branch.record_accepted(edit self, name: Str, owners: Owners) -> Bool {
+  claim @commits == old @commits
+  claim every other: Text { @is_in_breach(other) == (old self).is_in_breach(other) }
+
+  edit section = @sections.get(name) else return false
+  var has_changed = false
+  while section.record_oldest(owners) { has_changed = true }
+  has_changed
 }
