@@ -1,12 +1,12 @@
 // What's remembered about one branch, and how a commit changes it.
+import json { Json }
 import ./config { Config, Owners }
 import ./sections { Section }
 import ./sizes { Sizes }
 
-pub type Branch {
-  pub readonly commits: Set<Text> = Set(),
-  pub readonly sections: Map<Text, Section> = Map(),
-}
+pub type Branch { pub readonly commits: Set<Text>, pub readonly sections: Map<Text, Section> }
+
+pub Branch is Json { is_saved = true }
 
 // Counting a section that wasn't measured as empty would end its breach on a broken build step.
 pub data Unmeasured { section: Text }
@@ -14,7 +14,7 @@ pub data Unmeasured { section: Text }
 pub fn Branch.new() -> Branch {
   claim result.commits.is_empty() and result.sections.is_empty()
 
-  Branch {}
+  Branch { commits: Set(), sections: Map() }
 }
 
 pub fn Branch.is_in_breach(self, name: Str) -> Bool {

@@ -1,5 +1,6 @@
 // What's remembered about one section on one branch: whether it's in breach, and the mails that its
 // owners are still owed.
+import json { Json }
 import ./budgets { ByteCount, Limits }
 import ./config { Email, Owners }
 import ./growth { Growth }
@@ -27,20 +28,22 @@ data Baseline { commit: Text, measurement: Measurement }
 
 pub type Section {
   // Whether the last mail that was accepted for every owner was a breach.
-  pub readonly is_breach_recorded: Bool = false,
+  pub readonly is_breach_recorded: Bool,
   // The mails after that one, oldest first.
-  pub readonly outbox: List<Pending> = [],
-  baseline: Baseline? = none,
+  pub readonly outbox: List<Pending>,
+  baseline: Baseline?,
 }
   // Breach and recovery mails alternate.
   claim if @outbox.size > 0 { (@outbox[0].notice.kind == :recovery) == @is_breach_recorded }
   claim every i in 1..@outbox.size { @outbox[i].notice.kind != @outbox[i - 1].notice.kind }
 
+pub Section is Json
+
 // A section starts within its budget, so its first mail is a breach.
 pub fn Section.new() -> Section {
   claim not result.is_breach_recorded and result.outbox.is_empty()
 
-  Section {}
+  Section { is_breach_recorded: false, outbox: [], baseline: none }
 }
 
 // Returns whether the latest commit left the section in breach, even if its mail is still waiting.
