@@ -1,0 +1,74 @@
+// Sends the mails through the team's SMTP relay.
+import codec
+import settings
+import sha256
+import smtp
+import server/mail
+import ./config { Email }
+import ./delivery { Mailer, Receipt }
+import ./letters { Letter }
+
+// A build shouldn't wait minutes for a relay that has hung. The wait for its last reply keeps the
+// long default, since giving up on that one leads to a second copy.
+const time_limits = mail.Options { command_timeout: 30s }
+
+pub type Relay { smtp: mail.Relay, sender: Email }
+
+// Reads the relay's address and login from the environment. It doesn't connect yet.
+pub fn from_env(sender: Email, uses_tls: Bool) -> Relay {
+  relay = if uses_tls { mail.relay("SMTP") } else { mail.relay_plain("SMTP") }
+  if not settings.has("SMTP_LOGIN") { return Relay { smtp: relay, sender } }
+  Relay { smtp: relay.with_login_from_env("SMTP_LOGIN"), sender }
+}
+
+pub Relay is Mailer {
+  fn send(self, to: [Email], letter: Letter) -> Mailer.send {
+    match mail.send(@smtp, message(@sender, to, letter), time_limits) {
+      :accepted(sent)
+        | :partly_accepted(sent)
+        | :rejected(sent)
+        | :outcome_unknown(sent)
+        | :retry(sent) => :ok(receipt_of(to, sent))
+    }
+  }
+}
+
+fn message(sender: Email, to: [Email], letter: Letter) -> smtp.Mail {
+  // The id comes from the text, so that a mailbox can tell a second copy from a new mail.
+  digest = codec.hex(sha256.sha256(letter.body))
+  domain = sender.cut_last('@').1 else panic("an address has a domain")
+  smtp.Mail {
+    sender: mailbox(sender),
+    to: to.map(owner => mailbox(owner)),
+    subject: letter.subject,
+    text: letter.body,
+    headers: [smtp.Header { name: "Auto-Submitted", value: "auto-generated" }],
+    message_id: "{digest.first_bytes(32)}@{domain}",
+  }
+}
+
+fn mailbox(email: Email) -> smtp.Mailbox {
+  smtp.Mailbox { name: "", address: smtp.Address.parse(email) else panic("an Email is an address") }
+}
+
+fn receipt_of(to: [Email], sent: mail.Receipt) -> Receipt {
+  var receipt = Receipt {}
+  for index, recipient in sent.recipients {
+    owner = to[index]
+    reason = reason_of(sent, recipient)
+    match recipient.status {
+      :accepted => receipt.accepted_for.push(owner)
+      :retry => receipt.problems.push("not sent to {owner}: {reason}")
+      :rejected => receipt.problems.push("rejected for {owner}: {reason}")
+      :outcome_unknown => receipt.problems.push("not confirmed for {owner}: {reason}")
+    }
+  }
+
+  receipt
+}
+
+fn reason_of(sent: mail.Receipt, recipient: mail.RecipientResult) -> Text {
+  if sent.connect_error is some(error) { return "{error}" }
+  if recipient.code != 0 { return "the relay said {recipient.code} {recipient.message}" }
+  "the exchange stopped at the step `{sent.stage.name}` {sent.message}".trim_end()
+}
