@@ -1,7 +1,8 @@
 // These tests run the real main on a simulated machine, beside a simulated relay.
+import tasks
 import server/scenarios {
-  Checkpoint, CommandResult, checkpoint, mail_relay_address, read_file, run_command, set_disk_fault,
-  set_peer, write_file,
+  Checkpoint, CommandResult, check_concurrent, checkpoint, mail_relay_address, read_file,
+  run_command, set_disk_fault, set_peer, write_file,
 }
 
 const budgets = """
@@ -139,5 +140,99 @@ test "a state that can't be read or saved stops the run with 3, before any mail"
     expect build("c2", 1001).exit_code == 3
     expect read_file("state/main.json") == "damaged"
     expect since.outgoing_calls("MAIL").is_empty()
+  })
+}
+
+// The sizes on each side of both limits.
+table Level | size: Int {
+  recovered | 900
+  in_margin | 901
+  at_budget | 1000
+  over      | 1001
+}
+
+// With so few names, commits are often seen twice.
+type Commit = a | b | c | d | e | f
+type Builds = List<(Commit, Level, Bool)> where it.size <= 10
+
+test "the mails match a model of the spec, whenever the relay is down" (builds: Builds)
+    with scenarios {
+  with_tool(() => {
+    since = checkpoint()
+    var seen = Set<Commit>(), expected = List<Text>()
+    for (commit, level, is_relay_up) in builds {
+      if seen.add(commit) {
+        is_in_breach = expected.size % 2 == 1
+        if not is_in_breach and level.size > 1000 { expected.push("breach {commit.name}") }
+        if is_in_breach and level.size <= 1000 - 100 { expected.push("recovery {commit.name}") }
+      }
+
+      set_peer("smtp", if is_relay_up { :ok } else { :down }, optional: true)
+      exit_code = build(commit.name, level.size).exit_code
+      expect exit_code == if inbox(since, "ann") == expected { 0 } else { 1 }
+      if is_relay_up {
+        expect inbox(since, "ann") == expected and inbox(since, "bob") == expected
+      }
+    }
+  })
+}
+
+// Like `inbox`, for a mailbox that hides a second copy of a mail by its Message-ID.
+fn inbox_without_copies(since: Checkpoint, owner: Str) -> List<Text> {
+  var ids = Set<Text>(), shown = List<Text>()
+  for mail in since.outgoing_calls("MAIL {owner}@fw.test") {
+    if ids.add(mail.header("message-id")) { shown.push(summary(mail)) }
+  }
+
+  shown
+}
+
+test "whatever fails, running the commit again gets each mail to each owner" with scenarios {
+  with_tool(() => {
+    since = checkpoint()
+    for (commit, code, boot) in [("c1", 1001, 51), ("c2", 900, 51)] {
+      if simulate(() => build(commit, code, boot)).exit_code != 0 {
+        expect build(commit, code, boot).exit_code == 0
+      }
+    }
+
+    expect inbox_without_copies(since, "ann") == ["breach c1", "recovery c2"]
+    expect inbox_without_copies(since, "bob") == ["breach c1", "recovery c2"]
+    expect inbox_without_copies(since, "cy") == ["breach c1"]
+  })
+}
+
+test "the mails still alternate if a failed run is never repeated" with scenarios {
+  with_tool(() => {
+    since = checkpoint()
+    first = simulate(() => build("c1", 1001))
+    expect build("c2", 900).exit_code == 0
+    expect build("c3", 1001).exit_code == 0
+
+    // A run that stopped before it saved anything didn't handle its commit, and sent nothing.
+    mails = inbox_without_copies(since, "ann")
+    expect mails == ["breach c1", "recovery c2", "breach c3"]
+      or (mails == ["breach c3"] and first.exit_code > 1)
+  })
+}
+
+test "builds that end at the same time send one breach, and all are remembered" with scenarios {
+  with_tool(() => {
+    since = checkpoint()
+    commits = ["c1", "c1", "c2"]
+    results = simulate(only: [], () => tasks.map_index(3, at => build(commits[at], 1001)))
+    expect results.all(result => result.exit_code == 0)
+    expect inbox(since, "ann").size == 1
+    for commit in commits {
+      expect build(commit, 0).stdout == "{commit} has been seen before\n"
+    }
+  })
+}
+
+test "two commits at once act as if one came after the other" with scenarios {
+  with_tool(() => {
+    write_file("over", "code 1001\nboot 0\n")
+    write_file("under", "code 900\nboot 0\n")
+    check_concurrent("{arguments("c1")} over", "{arguments("c2")} under")
   })
 }
