@@ -68,7 +68,7 @@ fn run(options: Options) -> u8 {
   budgets = read_config(options.config)
   measured = read_sizes(options.sizes)
   relay = relays.from_env(budgets.sender, uses_tls: not options.no_tls) catch e {
-    fail bad_input(e.operator_message())
+    fail bad_input(e.message)
   }
 
   file = state_files.open(options.state.path(), options.branch) catch e { fail bad_state("{e}") }

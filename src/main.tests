@@ -120,11 +120,22 @@ test "bad input is refused with 2, and isn't recorded" with scenarios {
     expect run_command("{arguments("c1")} absent") == stopped(2, `"absent": no such file or folder`)
     expect build("''", 1001).exit_code == 2
     expect build("c1", 1001, branch: "'a\nb'").exit_code == 2
-    expect run_command("SMTP=nonsense {arguments("c1")}", input: "code 1\nboot 1").exit_code == 2
 
     write_file("budgets", `{"sections": {}}`)
     expect build("c1", 1001) == stopped(2, "budgets: sender: is needed")
     expect read_file("state/main.json") is none
+  })
+}
+
+test "a bad relay setting is refused, even if no mail is due" with scenarios {
+  with_tool(() => {
+    write_file("sizes", "code 1\nboot 1\n")
+    command = "{arguments("c1")} sizes"
+    expect run_command("SMTP=nonsense {command}") == stopped(2, relays.BadSetting.address.message)
+    expect run_command("SMTP=mail.test:25 {command} --no-tls")
+      == stopped(2, relays.BadSetting.plain_address.message)
+    expect run_command("SMTP_LOGIN=ci:secret@other.test {command}")
+      == stopped(2, relays.BadSetting.login.message)
   })
 }
 

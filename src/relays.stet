@@ -14,11 +14,23 @@ const time_limits = mail.Options { command_timeout: 30s }
 
 pub type Relay { smtp: mail.Relay, sender: Email }
 
+pub table BadSetting | message: Str {
+  address            | "SMTP has to be set to the relay's HOST:PORT"
+  plain_address      | "with --no-tls, SMTP has to be set to a HOST:PORT on this machine"
+  login              | "SMTP_LOGIN has to be USER:PASSWORD@HOST, with the host in SMTP, and needs TLS"
+}
+
 // Reads the relay's address and login from the environment. It doesn't connect yet.
 pub fn from_env(sender: Email, uses_tls: Bool) -> Relay {
-  relay = if uses_tls { mail.relay("SMTP") } else { mail.relay_plain("SMTP") }
+  relay = if uses_tls {
+    mail.relay("SMTP") catch _ { fail BadSetting.address }
+  } else {
+    mail.relay_plain("SMTP") catch _ { fail BadSetting.plain_address }
+  }
+
   if not settings.has("SMTP_LOGIN") { return Relay { smtp: relay, sender } }
-  Relay { smtp: relay.with_login_from_env("SMTP_LOGIN"), sender }
+  signed_in = relay.with_login_from_env("SMTP_LOGIN") catch _ { fail BadSetting.login }
+  Relay { smtp: signed_in, sender }
 }
 
 pub Relay is Mailer {
@@ -70,5 +82,6 @@ fn receipt_of(to: [Email], sent: mail.Receipt) -> Receipt {
 fn reason_of(sent: mail.Receipt, recipient: mail.RecipientResult) -> Text {
   if sent.connect_error is some(error) { return "{error}" }
   if recipient.code != 0 { return "the relay said {recipient.code} {recipient.message}" }
-  "the exchange stopped at the step `{sent.stage.name}` {sent.message}".trim_end()
+  if sent.stage is :hello and sent.code == 250 { return "the relay doesn't offer TLS" }
+  "the exchange broke off at the step {sent.stage.name}"
 }
