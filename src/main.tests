@@ -1,4 +1,5 @@
 // These tests run the real main on a simulated machine, beside a simulated relay.
+import json
 import tasks
 import server/scenarios {
   Checkpoint, CommandResult, check_concurrent, checkpoint, mail_relay_address, read_file,
@@ -104,6 +105,23 @@ test "mail waits while the relay is down, and still names its own commit" with s
     set_peer("smtp", :ok)
     expect build("c2", 900).exit_code == 0
     expect inbox(since, "ann") == ["breach c1", "recovery c2"]
+  })
+}
+
+// A mail that couldn't be written would wait forever, and hold up those behind it.
+test "odd names and senders still make a mail" with scenarios {
+  long_domain = "{"d".repeat(60)}.".repeat(4) + "test"
+  sender = each<Text>("a..b@fw.test", "ci@localhost", "ci@[IPv6:::1]", "ci@{long_domain}")
+  section = each<Text>("a\u{0}\u{3}\rb", "größe", "x".repeat(2000))
+  with_tool(() => {
+    since = checkpoint()
+    write_file(
+      "budgets",
+      budgets.replace("ci@fw.test", sender).replace(`"code"`, json.quote(section)),
+    )
+    input = "{section} 1001\n{section} 9 \u{1b}[2J\u{0}\nboot 0\n"
+    expect run_command(arguments("c1"), input: input).exit_code == 0
+    expect inbox(since, "ann") == ["breach c1"]
   })
 }
 

@@ -82,6 +82,12 @@ fn receipt_of(to: [Email], sent: mail.Receipt) -> Receipt {
 fn reason_of(sent: mail.Receipt, recipient: mail.RecipientResult) -> Text {
   if sent.connect_error is some(error) { return "{error}" }
   if recipient.code != 0 { return "the relay said {recipient.code} {recipient.message}" }
-  if sent.stage is :hello and sent.code == 250 { return "the relay doesn't offer TLS" }
+  if sent.stage is :invalid { return "the mail can't be written: {sent.message}" }
+
+  // The greeting went well, but the relay's list of features lacked something.
+  if sent.stage is :hello and sent.code == 250 {
+    return "the relay doesn't offer TLS, or doesn't take a login"
+  }
+
   "the exchange broke off at the step {sent.stage.name}"
 }
