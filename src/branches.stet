@@ -76,6 +76,7 @@ pub fn Branch.note_accepted(edit self, name: Str, index: Size, owners: [Text]) {
   claim every other: Text { @is_in_breach(other) == (old self).is_in_breach(other) }
 
   edit section = @sections.get(name) else panic("the mail came from this section")
+  if index >= section.outbox.size { panic("the mail came from this outbox") }
   section.note_accepted(index, owners)
 }
 

@@ -2,6 +2,8 @@
 //
 // Checks one commit's section sizes against their budgets, and mails the owners of each section
 // that has gone over its budget or has recovered.
+must only panic explicitly
+
 import cli
 import io
 import system

@@ -65,8 +65,8 @@ fn mailbox(email: Email) -> smtp.Mailbox {
 
 fn receipt_of(to: [Email], sent: mail.Receipt) -> Receipt {
   var receipt = Receipt {}
-  for index, recipient in sent.recipients {
-    owner = to[index]
+  for index, owner in to {
+    recipient = sent.recipients.get(index) else panic("a receipt has an entry for every recipient")
     reason = reason_of(sent, recipient)
     match recipient.status {
       :accepted => receipt.accepted_for.push(owner)
