@@ -13,3 +13,14 @@
 4. Size changes are exact numbers of bytes, and never overflow.
 5. A commit that's seen twice changes nothing.
 6. No mail is lost: the state file records a breach or a recovery only after the relay has accepted its mail for every owner.
+
+## Other rules
+- A commit that has been seen before is ignored even if its sizes or the budgets have changed. The run still tries any mail that's waiting.
+- Commit ids are compared as they're written, so a short hash and a full one are two commits.
+- A changed budget or margin counts from the next new commit, and can itself start or end a breach.
+- A margin larger than its budget is refused, since the section could never recover.
+- A breach mail lists at most ten symbols, and only those that grew. If the commit before gave no symbols, or there was none, it lists the largest.
+- A waiting mail goes to whoever owns the section when it's sent. So an owner who's added during a breach may get only the recovery.
+- A section that's taken out of the config keeps its state, and its waiting mail isn't sent unless it comes back.
+- A damaged state file is never replaced. Deleting it starts that branch afresh.
+- Runs on the same branch take turns, by a `.lock` file beside its state file.
