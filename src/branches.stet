@@ -21,6 +21,12 @@ pub fn Branch.is_in_breach(self, name: Str) -> Bool {
   @sections.get(name) is some(section) and section.is_in_breach()
 }
 
+spec fn extends(was: Section, now: Section) -> Bool {
+  now.is_breach_recorded == was.is_breach_recorded
+    and now.outbox.size >= was.outbox.size
+    and every i in 0..was.outbox.size { now.outbox[i] == was.outbox[i] }
+}
+
 // Checks a commit's sizes against the budgets, and queues the mails that are due.
 pub fn Branch.handle(edit self, commit: Str, sizes: Sizes, config: Config) {
   spec is_new = not (old @commits).has(commit)
@@ -44,12 +50,19 @@ pub fn Branch.handle(edit self, commit: Str, sizes: Sizes, config: Config) {
     }
   }
 
+  // A new commit loses no waiting mail, and records nothing as sent.
+  claim every name, was in old @sections { @sections.get(name) is some(now) and extends(was, now) }
+
   if @commits.has(commit) { return }
   for name, _ in config.sections {
     if not sizes.has(name) { fail Unmeasured { section: name } }
   }
 
   for name, policy in config.sections {
+    invariant every other, was in old @sections {
+      @sections.get(other) is some(now) and extends(was, now)
+    }
+
     invariant every other, rule in config.sections {
       sizes.get(other) is some(measured)
         and if _rest.has(other) {

@@ -48,7 +48,21 @@ pub fn Section.new() -> Section {
 
 // Returns whether the latest commit left the section in breach, even if its mail is still waiting.
 pub fn Section.is_in_breach(self) -> Bool {
+  // Each waiting mail turns the recorded standing around.
+  claim result == (@is_breach_recorded == (@outbox.size % 2 == 0))
+
+  proof kind_by_position(self, @outbox.size - 1)
+
   if @outbox.last() is some(latest) { latest.notice.kind == :breach } else { @is_breach_recorded }
+}
+
+proof fn kind_by_position(section: Section, index: Int) {
+  claim if 0 <= index < section.outbox.size {
+    (section.outbox[index].notice.kind == :recovery)
+      == (section.is_breach_recorded == (index % 2 == 0))
+  }
+
+  if index > 0 { kind_by_position(section, index - 1) }
 }
 
 // Takes a commit's measurement, and queues a mail if that starts or ends a breach.
