@@ -21,6 +21,6 @@
 - A margin larger than its budget is refused, since the section could never recover.
 - A breach mail lists at most ten symbols, and only those that grew. If the commit before gave no symbols, or there was none, it lists the largest.
 - A waiting mail goes to whoever owns the section when it's sent. So an owner who's added during a breach may get only the recovery.
-- A section that's taken out of the config keeps its state, and its waiting mail isn't sent unless it comes back.
+- A section that's taken out of the config keeps its state, and its waiting mail isn't sent unless it comes back. Its growth is then measured from the last commit at which it had a budget.
 - A damaged state file is never replaced. Deleting it starts that branch afresh.
 - Runs on the same branch take turns, by a `.lock` file beside its state file.

@@ -1,5 +1,6 @@
 // What's remembered about one branch, and how a commit changes it.
 import json { Json }
+import ./budgets { Limits }
 import ./config { Config, Owners }
 import ./sections { Section }
 import ./sizes { Sizes }
@@ -27,6 +28,20 @@ spec fn extends(was: Section, now: Section) -> Bool {
     and every i in 0..was.outbox.size { now.outbox[i] == was.outbox[i] }
 }
 
+// Whether the section is what this commit makes of the one in `was`, or of a new one.
+spec fn Branch.has_handled(
+  self,
+  was: Branch,
+  name: Str,
+  commit: Str,
+  sizes: Sizes,
+  limits: Limits,
+) -> Bool {
+  @sections.get(name) is some(section)
+    and sizes.get(name) is some(measured)
+    and section.is_after_commit(was.sections.get(name) else Section.new(), commit, measured, limits)
+}
+
 // Checks a commit's sizes against the budgets, and queues the mails that are due.
 pub fn Branch.handle(edit self, commit: Str, sizes: Sizes, config: Config) {
   spec is_new = not (old @commits).has(commit)
@@ -35,6 +50,9 @@ pub fn Branch.handle(edit self, commit: Str, sizes: Sizes, config: Config) {
   claim if not is_new or fails { identical(self, old self) }
   claim if succeeds { @commits.has(commit) }
   claim every seen in old @commits { @commits.has(seen) }
+
+  // No other commit is taken for one that has been seen.
+  claim every seen in @commits { seen == commit or (old @commits).has(seen) }
 
   // A commit is only refused if it lacks a size.
   claim succeeds == (not is_new or every name, _ in config.sections { sizes.has(name) })
@@ -50,6 +68,18 @@ pub fn Branch.handle(edit self, commit: Str, sizes: Sizes, config: Config) {
     }
   }
 
+  // Each section that has a budget gets the commit once, with its own size and limits.
+  claim if succeeds and is_new {
+    every name, policy in config.sections {
+      @has_handled(old self, name, commit, sizes, policy.limits.value)
+    }
+  }
+
+  // No other section is changed, added or dropped.
+  claim every name: Text {
+    config.sections.has(name) or identical(@sections.get(name), (old @sections).get(name))
+  }
+
   // A new commit loses no waiting mail, and records nothing as sent.
   claim every name, was in old @sections { @sections.get(name) is some(now) and extends(was, now) }
 
@@ -59,18 +89,12 @@ pub fn Branch.handle(edit self, commit: Str, sizes: Sizes, config: Config) {
   }
 
   for name, policy in config.sections {
-    invariant every other, was in old @sections {
-      @sections.get(other) is some(now) and extends(was, now)
-    }
-
-    invariant every other, rule in config.sections {
-      sizes.get(other) is some(measured)
-        and if _rest.has(other) {
-          @is_in_breach(other) == (old self).is_in_breach(other)
-        } else {
-          @is_in_breach(other)
-            == rule.limits.value.is_breached(measured.size, (old self).is_in_breach(other))
-        }
+    invariant every other: Text {
+      if config.sections.get(other) is some(rule) and not _rest.has(other) {
+        @has_handled(old self, other, commit, sizes, rule.limits.value)
+      } else {
+        identical(@sections.get(other), (old @sections).get(other))
+      }
     }
 
     measurement = sizes.get(name) else panic("every section has a size")

@@ -43,3 +43,16 @@ test "a new budget counts from the next commit" {
   branch.build("c2", "code 1001\nboot 1", two_sections.replace("1000", "1101"))
   expect not branch.is_in_breach("code")
 }
+
+test "a section that comes back to the config carries on from its last commit there" {
+  without_boot = two_sections.replace(`"boot"`, `"data"`)
+  var branch = Branch.new()
+  branch.build("c1", "code 1\nboot 40\nboot 10 start")
+  branch.build("c2", "code 1\ndata 1\nboot 99\nboot 69 start", without_boot)
+  expect branch.section("boot").outbox.is_empty()
+
+  branch.build("c3", "code 1\nboot 60\nboot 30 start")
+  [pending] = branch.section("boot").outbox else panic("one mail is due")
+  expect pending.notice.previous?.commit == "c1"
+  expect pending.notice.grew_most.map(growth => (growth.before, growth.after)) == [(10, 30)]
+}

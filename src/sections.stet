@@ -65,20 +65,60 @@ proof fn kind_by_position(section: Section, index: Int) {
   if index > 0 { kind_by_position(section, index - 1) }
 }
 
-// Takes a commit's measurement, and queues a mail if that starts or ends a breach.
-pub fn Section.measure(edit self, commit: Str, measurement: Measurement, limits: Limits) {
-  claim @is_in_breach() == limits.is_breached(measurement.size, (old self).is_in_breach())
-  claim @is_breach_recorded == old @is_breach_recorded
-  claim if @is_in_breach() == (old self).is_in_breach() {
-    @outbox == old @outbox
+// Whether this is what handling a commit makes of the section `was`.
+pub spec fn Section.is_after_commit(
+  self,
+  was: Section,
+  commit: Str,
+  measurement: Measurement,
+  limits: Limits,
+) -> Bool {
+  has_right_standing = @is_in_breach()
+    == (measurement.size > limits.budget
+      or (was.is_in_breach() and measurement.size > limits.budget - limits.margin))
+
+  // One mail is queued if a breach starts or ends, and none otherwise.
+  has_right_mails = if @is_in_breach() == was.is_in_breach() {
+    @outbox == was.outbox
   } else {
     @outbox.last() is some(added)
-      and @outbox == old @outbox + [added]
+      and @outbox == was.outbox + [added]
       and added.accepted_for.is_empty()
+      and (added.notice.kind == :breach) == @is_in_breach()
       and added.notice.commit == commit
       and added.notice.size == measurement.size
       and added.notice.limits == limits
+      and added.notice.is_compared_with(was.baseline, measurement)
   }
+
+  // The next commit is compared with this one, whether or not this one queued a mail.
+  is_new_baseline = @baseline is some(baseline)
+    and baseline.commit == commit
+    and identical(baseline.measurement, measurement)
+
+  has_right_standing
+    and has_right_mails
+    and is_new_baseline
+    and @is_breach_recorded == was.is_breach_recorded
+}
+
+// Whether the mail's earlier size and its symbols come from comparing `now` with the baseline.
+spec fn Notice.is_compared_with(self, baseline: Baseline?, now: Measurement) -> Bool {
+  match baseline {
+    some(earlier) => @previous is some(previous)
+      and previous.commit == earlier.commit
+      and previous.size == earlier.measurement.size
+      and previous.has_symbols == (earlier.measurement.symbols.size > 0)
+      and (@kind == :recovery
+        or @grew_most == growth.grew_most(earlier.measurement.symbols, now.symbols))
+    none => @previous is none
+      and (@kind == :recovery or @grew_most == growth.grew_most(Map(), now.symbols))
+  }
+}
+
+// Takes a commit's measurement, and queues a mail if that starts or ends a breach.
+pub fn Section.measure(edit self, commit: Str, measurement: Measurement, limits: Limits) {
+  claim @is_after_commit(old self, commit, measurement, limits)
 
   was_in_breach = @is_in_breach()
   if limits.is_breached(measurement.size, was_in_breach) != was_in_breach {
