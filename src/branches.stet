@@ -108,22 +108,54 @@ pub fn Branch.section(self, name: Str) -> read Section {
   @sections.get(name) else panic("only sections of this branch are asked for")
 }
 
+// Whether nothing but this section differs from `was`.
+pub spec fn Branch.differs_only_in(self, was: Branch, name: Str) -> Bool {
+  identical(@commits, was.commits) and every other: Text {
+    other == name or identical(@sections.get(other), was.sections.get(other))
+  }
+}
+
 pub fn Branch.note_accepted(edit self, name: Str, index: Size, owners: [Text]) {
-  claim @commits == old @commits
+  proved require @sections.get(name) is some(section) and index < section.outbox.size
+  claim @differs_only_in(old self, name)
+  claim (old @sections).get(name) is some(was)
+    and @sections.get(name) is some(now)
+    and now.is_after_noting(was, index, owners)
   claim every other: Text { @is_in_breach(other) == (old self).is_in_breach(other) }
 
   edit section = @sections.get(name) else panic("the mail came from this section")
-  if index >= section.outbox.size { panic("the mail came from this outbox") }
   section.note_accepted(index, owners)
 }
 
 // Records each of the section's mails that every owner has. Returns whether there were any.
 pub fn Branch.record_accepted(edit self, name: Str, owners: Owners) -> Bool {
-  claim @commits == old @commits
+  claim @differs_only_in(old self, name)
+  claim if (old @sections).get(name) is some(was) {
+    @sections.get(name) is some(now)
+      and now.is_after_recording(was, owners)
+      and result == (now.outbox.size < was.outbox.size)
+  } else {
+    not result and not @sections.has(name)
+  }
+
+  claim if not result { identical(self, old self) }
   claim every other: Text { @is_in_breach(other) == (old self).is_in_breach(other) }
 
   edit section = @sections.get(name) else return false
+  spec was = section
   var has_changed = false
-  while section.record_oldest(owners) { has_changed = true }
+  while section.record_oldest(owners) {
+    invariant section.has_standing_of(was) and section.outbox.size <= was.outbox.size
+    invariant section.outbox == was.outbox[was.outbox.size - section.outbox.size..]
+    invariant every i in 0..was.outbox.size - section.outbox.size {
+      was.outbox[i].is_accepted_for_all(owners)
+    }
+
+    invariant has_changed == (section.outbox.size < was.outbox.size)
+    invariant has_changed or identical(section, was)
+
+    has_changed = true
+  }
+
   has_changed
 }

@@ -154,14 +154,26 @@ pub fn Section.due_to(self, index: Size, owners: Owners) -> List<Email> {
   })
 }
 
+// Whether the next commit is judged and compared just as it would be in `was`.
+pub spec fn Section.has_standing_of(self, was: Section) -> Bool {
+  @is_in_breach() == was.is_in_breach() and identical(@baseline, was.baseline)
+}
+
+// Whether this is `was`, with the mail at `index` marked as accepted for these owners too.
+pub spec fn Section.is_after_noting(self, was: Section, index: Int, owners: [Text]) -> Bool {
+  @has_standing_of(was)
+    and @is_breach_recorded == was.is_breach_recorded
+    and @outbox.size == was.outbox.size
+    and every i, pending in was.outbox {
+      @outbox[i].notice == pending.notice
+        and @outbox[i].accepted_for
+          == if i == index { pending.accepted_for + owners } else { pending.accepted_for }
+    }
+}
+
 pub fn Section.note_accepted(edit self, index: Size, owners: [Text]) {
   require index < @outbox.size
-  claim @is_breach_recorded == old @is_breach_recorded and @outbox.size == old @outbox.size
-  claim every i, was in old @outbox {
-    @outbox[i].notice == was.notice
-      and @outbox[i].accepted_for
-        == if i == index { was.accepted_for + owners } else { was.accepted_for }
-  }
+  claim @is_after_noting(old self, index, owners)
 
   @outbox[index].accepted_for.extend(owners)
 }
@@ -178,13 +190,27 @@ pub fn Section.record_oldest(edit self, owners: Owners) -> Bool {
   }
 
   // Sending mail never starts or ends a breach.
-  claim @is_in_breach() == (old self).is_in_breach()
+  claim @has_standing_of(old self)
 
   oldest = @outbox.first() else return false
   if not owners.all(owner => oldest.accepted_for.has(owner)) { return false }
 
   @is_breach_recorded = @outbox.remove(0).notice.kind == :breach
   true
+}
+
+pub spec fn Pending.is_accepted_for_all(self, owners: [Text]) -> Bool {
+  every owner in owners { @accepted_for.has(owner) }
+}
+
+// Whether this is `was`, without just the mails before the first one that some owner lacks.
+pub spec fn Section.is_after_recording(self, was: Section, owners: [Text]) -> Bool {
+  recorded = was.outbox.size - @outbox.size
+  @has_standing_of(was)
+    and recorded >= 0
+    and @outbox == was.outbox[recorded..]
+    and every i in 0..recorded { was.outbox[i].is_accepted_for_all(owners) }
+    and (@outbox.is_empty() or not @outbox[0].is_accepted_for_all(owners))
 }
 
 fn Section.symbols_that_grew(self, now: Measurement) -> List<Growth> {
