@@ -2,6 +2,7 @@
 import ./branches { Branch }
 import ./config { Config, Email, Owners }
 import ./letters { Letter }
+import ./sections { Notice, Pending, Section }
 
 // Who the relay accepted a mail for, and why it didn't for the others.
 pub data Receipt { accepted_for: List<Text> = [], problems: List<Text> = [] }
@@ -19,10 +20,56 @@ pub data NotSaved { reason: Text }
 // One try at sending one mail.
 pub data Attempt { subject: Text, receipt: Receipt }
 
+// Whether the relay has accepted this mail of the section for the owner, in this run or before it.
+spec fn has_reached(name: Str, mail: Pending, owner: Text) -> Bool {
+  mail.accepted_for.has(owner) or any send(_, section, notice, _) returned attempt {
+    section == name and notice == mail.notice and attempt.receipt.accepted_for.has(owner)
+  }
+}
+
+// Whether a mail has only left the queue once it reached every owner, and the rest keep their order
+// and their contents. Those keep their marks too, and are only marked for an owner they've reached.
+spec fn section_loses_no_mail(now: Section, was: Section, name: Str, owners: [Text]) -> Bool {
+  recorded = was.outbox.size - now.outbox.size
+  now.has_standing_of(was)
+    and recorded >= 0
+    and every i in 0..recorded {
+      every owner in owners { has_reached(name, was.outbox[i], owner) }
+    }
+    and every i, mail in now.outbox {
+      mail.notice == was.outbox[recorded + i].notice
+        and every owner in was.outbox[recorded + i].accepted_for { mail.accepted_for.has(owner) }
+        and every owner in mail.accepted_for { has_reached(name, was.outbox[recorded + i], owner) }
+    }
+}
+
+// Whether that's true of each section that has a budget, and all else is as it was.
+spec fn loses_no_mail(now: Branch, was: Branch, config: Config) -> Bool {
+  identical(now.commits, was.commits) and every name: Text {
+    if config.sections.get(name) is some(policy) and was.sections.get(name) is some(earlier) {
+      now.sections.get(name) is some(later)
+        and section_loses_no_mail(later, earlier, name, policy.owners)
+    } else {
+      identical(now.sections.get(name), was.sections.get(name))
+    }
+  }
+}
+
+// Whether the latest save worked, and was of this state.
+spec fn is_saved(branch: Branch) -> Bool {
+  last StateFile.save(saved) returned :saved and identical(saved, branch)
+}
+
 // Tries each waiting mail once. Those that the relay doesn't accept stay for the next run.
 pub fn deliver(edit branch: Branch, branch_name: Str, config: Config) -> List<Attempt> {
   // Nothing is sent unless the state has been saved, and the latest save worked.
   claim before Mailer.send(_, _) { last StateFile.save returned :saved }
+
+  // No mail is lost, and no commit or standing changes, in any state that a crash could leave.
+  claim before StateFile.save(saved) { loses_no_mail(saved, old branch, config) }
+  claim loses_no_mail(branch, old branch, config)
+  claim if succeeds { is_saved(branch) }
+  claim never uses Mailer except [send]
 
   // A mail is saved before it's sent. Otherwise a crash could forget a breach mail that went out,
   // and its owners would never hear of the recovery.
@@ -30,33 +77,98 @@ pub fn deliver(edit branch: Branch, branch_name: Str, config: Config) -> List<At
 
   var attempts = List<Attempt>()
   for name, policy in config.sections {
-    if not branch.sections.has(name) { continue }  // Its budget is newer than the latest commit.
-
-    for index in 0..branch.section(name).outbox.size {
-      to = branch.section(name).due_to(index, policy.owners)
-      if to.is_empty() { continue }
-
-      letter = letters.write(branch_name, name, branch.section(name).outbox[index].notice)
-      receipt = send(to, letter)
-      if not receipt.accepted_for.is_empty() {
-        branch.note_accepted(name, index, receipt.accepted_for)
-        save(branch)
+    invariant loses_no_mail(branch, old branch, config) and is_saved(branch)
+    invariant every other: Text {
+      if _rest.has(other) {
+        identical(branch.sections.get(other), (old branch).sections.get(other))
       }
-
-      attempts.push(Attempt { subject: letter.subject, receipt })
     }
 
-    if branch.record_accepted(name, policy.owners) { save(branch) }
+    if not branch.sections.has(name) { continue }  // Its budget is newer than the latest commit.
+    attempts.append(deliver_section(edit branch, branch_name, name, policy.owners))
   }
 
   attempts
 }
 
-fn send(to: [Email], letter: Letter) -> Receipt {
-  match Mailer.send(to, letter) {
+// Like `loses_no_mail`, where only this section may change.
+spec fn only_delivers(now: Branch, was: Branch, name: Str, owners: [Text]) -> Bool {
+  now.differs_only_in(was, name)
+    and now.sections.get(name) is some(later)
+    and was.sections.get(name) is some(earlier)
+    and section_loses_no_mail(later, earlier, name, owners)
+}
+
+spec fn is_saved_or_unchanged(now: Branch, was: Branch) -> Bool {
+  if StateFile.save called { is_saved(now) } else { identical(now, was) }
+}
+
+fn deliver_section(
+  edit branch: Branch,
+  branch_name: Str,
+  name: Str,
+  owners: Owners,
+) -> List<Attempt> {
+  proved require branch.sections.has(name)
+  claim only_delivers(branch, old branch, name, owners)
+  claim before StateFile.save(saved) { only_delivers(saved, old branch, name, owners) }
+  claim if succeeds { is_saved_or_unchanged(branch, old branch) }
+
+  var attempts = List<Attempt>()
+  for index in 0..branch.section(name).outbox.size {
+    invariant only_delivers(branch, old branch, name, owners)
+    invariant is_saved_or_unchanged(branch, old branch)
+    invariant branch.section(name).outbox.size == (old branch).section(name).outbox.size
+
+    to = branch.section(name).due_to(index, owners)
+    if to.is_empty() { continue }
+
+    attempt = send(branch_name, name, branch.section(name).outbox[index].notice, to)
+    if not attempt.receipt.accepted_for.is_empty() {
+      branch.note_accepted(name, index, attempt.receipt.accepted_for)
+      prove only_delivers(branch, old branch, name, owners)
+      save(branch)
+    }
+
+    attempts.push(attempt)
+  }
+
+  spec was = (old branch).section(name)
+  spec marked = branch.section(name)
+  if branch.record_accepted(name, owners) {
+    spec recorded = was.outbox.size - branch.section(name).outbox.size
+    prove every i in 0..recorded { marked.outbox[i].is_accepted_for_all(owners) }
+    prove every i in 0..recorded {
+      every owner in owners { has_reached(name, was.outbox[i], owner) }
+    }
+
+    prove only_delivers(branch, old branch, name, owners)
+    save(branch)
+  }
+
+  attempts
+}
+
+fn send(branch_name: Str, section: Str, notice: Notice, to: [Email]) -> Attempt {
+  claim Mailer.send.calls.size == 1
+  claim before Mailer.send(recipients, letter) {
+    recipients == to and letter == letters.write(branch_name, section, notice)
+  }
+
+  // A mail only counts as accepted if the mailer said so.
+  claim if last Mailer.send returned :ok(receipt) {
+    result.receipt == receipt
+  } else {
+    result.receipt.accepted_for.is_empty()
+  }
+
+  letter = letters.write(branch_name, section, notice)
+  receipt = match Mailer.send(to, letter) {
     :ok(receipt) => receipt
     :timed_out | :canceled | :malformed => Receipt { problems: ["the send was interrupted"] }
   }
+
+  Attempt { subject: letter.subject, receipt }
 }
 
 fn save(branch: Branch) {
