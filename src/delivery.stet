@@ -55,6 +55,17 @@ spec fn loses_no_mail(now: Branch, was: Branch, config: Config) -> Bool {
   }
 }
 
+// Whether this is one of the section's waiting mails, and the next one for each owner in `to`.
+spec fn is_due(was: Section, name: Str, notice: Notice, to: [Email], owners: [Text]) -> Bool {
+  any index in 0..was.outbox.size {
+    was.outbox[index].notice == notice and every owner in to {
+      owners.has(owner)
+        and not was.outbox[index].accepted_for.has(owner)
+        and every earlier in 0..index { has_reached(name, was.outbox[earlier], owner) }
+    }
+  }
+}
+
 // Whether the latest save worked, and was of this state.
 spec fn is_saved(branch: Branch) -> Bool {
   last StateFile.save(saved) returned :saved and identical(saved, branch)
@@ -69,6 +80,15 @@ pub fn deliver(edit branch: Branch, branch_name: Str, config: Config) -> List<At
   claim before StateFile.save(saved) { loses_no_mail(saved, old branch, config) }
   claim loses_no_mail(branch, old branch, config)
   claim if succeeds { is_saved(branch) }
+
+  // Nobody gets another section's mail, one out of order, or one that was marked as theirs already.
+  claim before send(titled, name, notice, to) {
+    titled == branch_name
+      and config.sections.get(name) is some(policy)
+      and (old branch).sections.get(name) is some(was)
+      and is_due(was, name, notice, to, policy.owners)
+  }
+
   claim never uses Mailer except [send]
 
   // A mail is saved before it's sent. Otherwise a crash could forget a breach mail that went out,
@@ -112,6 +132,13 @@ fn deliver_section(
   proved require branch.sections.has(name)
   claim only_delivers(branch, old branch, name, owners)
   claim before StateFile.save(saved) { only_delivers(saved, old branch, name, owners) }
+  claim before send(titled, section, notice, to) {
+    titled == branch_name
+      and section == name
+      and (old branch).sections.get(name) is some(was)
+      and is_due(was, name, notice, to, owners)
+  }
+
   claim if succeeds { is_saved_or_unchanged(branch, old branch) }
 
   var attempts = List<Attempt>()
@@ -122,6 +149,12 @@ fn deliver_section(
 
     to = branch.section(name).due_to(index, owners)
     if to.is_empty() { continue }
+
+    prove every owner in to {
+      every earlier in 0..index {
+        has_reached(name, (old branch).section(name).outbox[earlier], owner)
+      }
+    }
 
     attempt = send(branch_name, name, branch.section(name).outbox[index].notice, to)
     if not attempt.receipt.accepted_for.is_empty() {
