@@ -7,8 +7,14 @@ import ./sections { Notice, Pending, Section }
 // Who the relay accepted a mail for, and why it didn't for the others.
 pub data Receipt { accepted_for: List<Text> = [], problems: List<Text> = [] }
 
+// Whether the receipt reports a problem unless the mail was accepted for all of them.
+pub spec fn Receipt.accounts_for(self, to: [Email]) -> Bool {
+  not @problems.is_empty() or every owner in to { @accepted_for.has(owner) }
+}
+
 pub port Mailer {
   send(to: [Email], letter: Letter) within forever -> Receipt
+    claim if result is :ok(receipt) { receipt.accounts_for(to) }
 }
 
 pub port StateFile {
@@ -66,6 +72,14 @@ spec fn is_due(was: Section, name: Str, notice: Notice, to: [Email], owners: [Te
   }
 }
 
+pub spec fn all_went_well(attempts: [Attempt]) -> Bool {
+  every attempt in attempts { attempt.receipt.problems.is_empty() }
+}
+
+pub spec fn has_no_waiting_mail(branch: Branch, name: Str) -> Bool {
+  if branch.sections.get(name) is some(section) { section.outbox.is_empty() }
+}
+
 // Whether the latest save worked, and was of this state.
 spec fn is_saved(branch: Branch) -> Bool {
   last StateFile.save(saved) returned :saved and identical(saved, branch)
@@ -91,6 +105,11 @@ pub fn deliver(edit branch: Branch, branch_name: Str, config: Config) -> List<At
 
   claim never uses Mailer except [send]
 
+  // No mail is left waiting unless a problem is reported.
+  claim if succeeds and all_went_well(result) {
+    every name, _ in config.sections { has_no_waiting_mail(branch, name) }
+  }
+
   // A mail is saved before it's sent. Otherwise a crash could forget a breach mail that went out,
   // and its owners would never hear of the recovery.
   save(branch)
@@ -98,6 +117,10 @@ pub fn deliver(edit branch: Branch, branch_name: Str, config: Config) -> List<At
   var attempts = List<Attempt>()
   for name, policy in config.sections {
     invariant loses_no_mail(branch, old branch, config) and is_saved(branch)
+    invariant if all_went_well(attempts) {
+      every other, _ in config.sections { _rest.has(other) or has_no_waiting_mail(branch, other) }
+    }
+
     invariant every other: Text {
       if _rest.has(other) {
         identical(branch.sections.get(other), (old branch).sections.get(other))
@@ -140,14 +163,28 @@ fn deliver_section(
   }
 
   claim if succeeds { is_saved_or_unchanged(branch, old branch) }
+  claim if succeeds and all_went_well(result) { has_no_waiting_mail(branch, name) }
 
   var attempts = List<Attempt>()
   for index in 0..branch.section(name).outbox.size {
     invariant only_delivers(branch, old branch, name, owners)
     invariant is_saved_or_unchanged(branch, old branch)
+    invariant if all_went_well(attempts) {
+      every done in 0..index {
+        branch.section(name).outbox[done].is_accepted_for_all(owners)
+      }
+    }
+
     invariant branch.section(name).outbox.size == (old branch).section(name).outbox.size
 
+    spec queue = branch.section(name).outbox
     to = branch.section(name).due_to(index, owners)
+
+    // While all goes well, each owner either has this mail or is due it.
+    prove if all_went_well(attempts) {
+      every owner in owners { queue[index].accepted_for.has(owner) or to.has(owner) }
+    }
+
     if to.is_empty() { continue }
 
     prove every owner in to {
@@ -161,6 +198,14 @@ fn deliver_section(
       branch.note_accepted(name, index, attempt.receipt.accepted_for)
       prove only_delivers(branch, old branch, name, owners)
       save(branch)
+    }
+
+    // These steps make the last invariant quick to prove.
+    spec now = branch.section(name).outbox
+    prove every done in 0..index { now[done].accepted_for == queue[done].accepted_for }
+    prove now[index].accepted_for == queue[index].accepted_for + attempt.receipt.accepted_for
+    prove if all_went_well(attempts) and attempt.receipt.problems.is_empty() {
+      now[index].is_accepted_for_all(owners)
     }
 
     attempts.push(attempt)
@@ -184,6 +229,7 @@ fn deliver_section(
 
 fn send(branch_name: Str, section: Str, notice: Notice, to: [Email]) -> Attempt {
   claim Mailer.send.calls.size == 1
+  claim result.receipt.accounts_for(to)
   claim before Mailer.send(recipients, letter) {
     recipients == to and letter == letters.write(branch_name, section, notice)
   }

@@ -64,6 +64,15 @@ fn mailbox(email: Email) -> smtp.Mailbox {
 }
 
 fn receipt_of(to: [Email], sent: mail.Receipt) -> Receipt {
+  claim result.accounts_for(to)
+
+  // An owner counts as reached exactly if the relay accepted the mail, and not if it's in doubt.
+  claim every owner: Text {
+    result.accepted_for.has(owner) == any index in 0..to.size {
+      to[index] == owner and sent.recipients.get(index)?.status == :accepted
+    }
+  }
+
   var receipt = Receipt {}
   for index, owner in to {
     recipient = sent.recipients.get(index) else panic("a receipt has an entry for every recipient")
