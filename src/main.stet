@@ -15,6 +15,12 @@ import ./relays
 import ./sizes { BadLine, Sizes }
 import ./state_files { Damaged }
 
+// Only `deliver` saves the state or sends mail, so its claims are about the whole program.
+claim never uses StateFile except [delivery.deliver]
+claim never uses Mailer except [delivery.deliver]
+claim never uses files except [files.read, state_files.open, StateFile.save]
+claim never uses network except [Mailer.send]
+
 // Mails a section's owners when a commit takes it over its size budget, and when it recovers. Set
 // SMTP to the relay's HOST:PORT, and SMTP_LOGIN to USER:PASSWORD@HOST if it needs a login.
 data Options {
@@ -67,6 +73,34 @@ fn read_sizes(file: cli.File?) -> Sizes {
 }
 
 fn run(options: Options) -> u8 {
+  // The commit is handled once, on the state that was loaded, with the config and sizes as read.
+  claim Branch.handle.calls.size <= 1 and delivery.deliver.calls.size <= 1
+  claim before state_files.open(_, name) { name == options.branch }
+  claim before Branch.handle(branch, commit, measured, budgets) {
+    commit == options.commit
+      and last state_files.BranchFile.load returned loaded
+      and identical(branch, loaded)
+      and last read_sizes returned given
+      and identical(measured, given)
+      and last read_config returned parsed
+      and identical(budgets, parsed)
+  }
+
+  // Delivery starts from the state that this left.
+  claim before delivery.deliver(branch, name, budgets) {
+    name == options.branch
+      and any Branch.handle(handled, _, _, used) returned _ {
+        identical(branch, handled) and identical(budgets, used)
+      }
+  }
+
+  // A run only exits with 0 if no section that has a budget is left with waiting mail.
+  claim if succeeds and result == 0 {
+    any delivery.deliver(branch, _, budgets) returned _ {
+      every name, _ in budgets.sections { delivery.has_no_waiting_mail(branch, name) }
+    }
+  }
+
   budgets = read_config(options.config)
   measured = read_sizes(options.sizes)
   relay = relays.from_env(budgets.sender, uses_tls: not options.no_tls) catch e {
@@ -113,6 +147,8 @@ fn print_standings(branch: Branch, measured: Sizes, budgets: Config) {
 }
 
 fn report_attempts(attempts: [Attempt]) -> u8 {
+  claim result == if delivery.all_went_well(attempts) { 0 } else { exit_mail_waiting }
+
   for attempt in attempts {
     reached = attempt.receipt.accepted_for
     if not reached.is_empty() {
