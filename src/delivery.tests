@@ -1,3 +1,5 @@
+import json
+import ./model { Build, Delivery, Model, Outcome, Owner, Refusal }
 import ./sizes
 
 const budgets = """
@@ -113,4 +115,49 @@ test "taking a dead address out of the config settles its mail" {
   run("c1", 1001, budgets.replace(`, "bob@fw.test"`, ""))
   expect Mailer.send.calls.size == 1
   expect StateFile.saved.section("code").is_breach_recorded
+}
+
+type PickyRelay { refusal: Refusal = :nobody, delivered: List<Delivery> = [] }
+
+PickyRelay is Mailer {
+  fn send(edit self, to: [Email], letter: Letter) -> Mailer.send {
+    var receipt = Receipt {}
+    for address in to {
+      owner = Owner.from_name(address.cut('@').0) else panic("only owners are mailed")
+      if @refusal.applies(owner, is_breach(letter)) {
+        receipt.problems.push("{address}: refused")
+      } else {
+        receipt.accepted_for.push(address)
+        @delivered.push(Delivery { owner: address, summary: model.summary_of(letter.body) })
+      }
+    }
+
+    :ok(receipt)
+  }
+}
+
+type Runs = List<(Build, Refusal)> where it.size <= 30
+
+// The relay in main.tests can't refuse just one owner, so that's tried here.
+test "the mails match the model, as the config changes and owners are refused" (runs: Runs)
+    with Mailer = PickyRelay {} {
+  var expected = Model.new(), files = Map<Text, Text>()
+  for (build, refusal) in runs {
+    outcome = expected.run(build, refusal)
+    Mailer.refusal = refusal
+    Mailer.delivered = []
+
+    name = build.branch.name
+    settings = config.parse(expected.config())
+    var branch = Branch.new()
+    if files.get(name) is some(saved) { branch = json.decode_saved<Branch>(saved) }
+    branch.handle(build.commit.name, sizes.parse(build.sizes()), settings)
+    attempts = deliver(edit branch, name, settings)
+    files[name] = json.encode(StateFile.saved)
+
+    expect outcome == Outcome {
+      mails: model.in_order(Mailer.delivered),
+      is_mail_waiting: attempts.any(attempt => not attempt.receipt.problems.is_empty()),
+    }
+  }
 }
