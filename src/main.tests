@@ -5,6 +5,7 @@ import server/scenarios {
   Checkpoint, CommandResult, check_concurrent, checkpoint, mail_relay_address, read_file,
   run_command, set_disk_fault, set_peer, write_file,
 }
+import ./model { Build, Delivery, Model, Owner }
 
 const budgets = """
   \{"sender": "ci@fw.test", "sections": \{
@@ -77,6 +78,17 @@ test "a commit that's seen twice changes nothing" with scenarios {
     expect build("c1", 1001) == CommandResult { stdout: "c1 has been seen before\n" }
     expect read_file("state/main.json") == saved
     expect since.outgoing_calls("MAIL").is_empty()
+  })
+}
+
+test "a section that gets a budget waits for the next new commit" with scenarios {
+  with_tool(() => {
+    since = checkpoint()
+    _ = build("c1", 0)
+    write_file("budgets", budgets.replace(`"boot"`, `"data"`))
+    expect run_command(arguments("c1"), input: "code 0\ndata 51\n").exit_code == 0
+    expect run_command(arguments("c2"), input: "code 0\ndata 51\n").exit_code == 0
+    expect inbox(since, "cy") == ["breach c2"]
   })
 }
 
@@ -202,6 +214,32 @@ test "the mails match a model of the spec, whenever the relay is down" (builds: 
       if is_relay_up {
         expect inbox(since, "ann") == expected and inbox(since, "bob") == expected
       }
+    }
+  })
+}
+
+fn deliveries(since: Checkpoint) -> List<Delivery> {
+  Owner.all.flat_map(owner => {
+    since.outgoing_calls("MAIL {owner.address()}")
+      .map(mail => Delivery { owner: owner.address(), summary: model.summary_of(mail.body) })
+  })
+}
+
+type Runs = List<(Build, Bool)> where it.size <= 12
+
+test "the mails match the model on two branches, as budgets and owners change" (runs: Runs)
+    with scenarios {
+  with_tool(() => {
+    var expected = Model.new()
+    for (next, is_relay_down) in runs {
+      outcome = expected.run(next, if is_relay_down { :all_mail(:everyone) } else { :nobody })
+      write_file("budgets", expected.config())
+      set_peer("smtp", if is_relay_down { :down } else { :ok }, optional: true)
+
+      since = checkpoint()
+      result = run_command(arguments(next.commit.name, next.branch.name), input: next.sizes())
+      expect model.in_order(deliveries(since)) == outcome.mails
+      expect result.exit_code == if outcome.is_mail_waiting { 1 } else { 0 }
     }
   })
 }
