@@ -1,66 +1,10 @@
 #!/usr/bin/env python3
 """Runs the built program, $PROGRAM, against a small SMTP relay on the loopback address."""
-import email
-import email.policy
-import json
-import os
-import socketserver
-import subprocess
-import threading
+from loopback import Relay, ann, bob, write_config
 
-refusals = {}  # The reply to RCPT for each address that's refused.
-hangs_up = False  # Whether the relay takes a mail and then doesn't confirm it.
-received = []
-
-
-class Relay(socketserver.StreamRequestHandler):
-    def reply(self, text):
-        self.wfile.write(text.encode() + b"\r\n")
-
-    def handle(self):
-        recipients = []
-        self.reply("220 ready")
-        for line in self.rfile:
-            verb = line[:4].upper()
-            if verb == b"RCPT":
-                address = line.decode().split("<")[1].split(">")[0]
-                self.reply(refusals.get(address, "250 ok"))
-                if address not in refusals:
-                    recipients.append(address)
-            elif verb == b"DATA":
-                self.reply("354 go on")
-                text = b"".join(part.removeprefix(b".") for part in iter(self.rfile.readline, b".\r\n"))
-                received.append((recipients, email.message_from_bytes(text, policy=email.policy.default)))
-                if hangs_up:
-                    return
-                self.reply("250 queued")
-            elif verb == b"QUIT":
-                return
-            else:
-                self.reply("250 ok")
-
-
-server = socketserver.TCPServer(("127.0.0.1", 0), Relay)
-threading.Thread(target=server.serve_forever, daemon=True).start()
-
-
-def build(commit, sizes, exit_code, flags=("--no-tls",)):
-    """Returns the run's standard error, and the mails that the relay got during it."""
-    received.clear()
-    run = subprocess.run(
-        [os.environ["PROGRAM"], "--config", "budgets.json", "--state", "state", "--branch", "main",
-         "--commit", commit, *flags],
-        env={"SMTP": f"127.0.0.1:{server.server_address[1]}"},
-        input=sizes, capture_output=True, encoding="utf-8", timeout=60,
-    )
-    assert run.returncode == exit_code, run
-    return run.stderr, list(received)
-
-
-ann, bob = "ann@fw.test", "bob@fw.test"
-with open("budgets.json", "w") as file:
-    text_section = {"budget": 1000, "margin": 100, "owners": [ann, bob]}
-    json.dump({"sender": "ci@fw.test", "sections": {".text": text_section}}, file)
+relay = Relay()
+build, refusals = relay.build, relay.refusals
+write_config([ann, bob])
 
 # Nothing goes out unencrypted unless that's asked for.
 errors, mails = build("c1", ".text 1001\n.text 70 größe<int>()\n", 1, flags=())
@@ -87,9 +31,18 @@ assert [(to, mail["Message-ID"]) for to, mail in mails] == [
 ]
 
 # A mail that wasn't confirmed is sent again under the same id.
-hangs_up = True
+relay.hangs_up = True
 errors, [(_, first)] = build("c3", ".text 2000\n", 1)
 assert f"not confirmed for {ann}" in errors, errors
-hangs_up = False
+relay.hangs_up = False
 _, [(to, second)] = build("c4", ".text 2001\n", 0)
 assert to == [ann, bob] and second["Message-ID"] == first["Message-ID"] != breach["Message-ID"]
+
+# Two spellings of one address get one copy, and the owner after them isn't given their answer.
+write_config([ann, "ann@FW.test", bob])
+refusals[bob] = "450 try later"
+errors, [(to, _)] = build("c5", ".text 900\n", 1)
+assert to == [ann] and errors.count("not sent to") == 1 and f"not sent to {bob}" in errors, errors
+refusals.clear()
+_, [(to, _)] = build("c5", "", 0)
+assert to == [bob]
