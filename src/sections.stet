@@ -120,6 +120,11 @@ spec fn Notice.is_compared_with(self, baseline: Baseline?, now: Measurement) -> 
 pub fn Section.measure(edit self, commit: Str, measurement: Measurement, limits: Limits) {
   claim @is_after_commit(old self, commit, measurement, limits)
 
+  // Nobody is alarmed about a size that fits, or told that one has recovered while it doesn't.
+  claim every pending in @outbox[(old @outbox).size..] {
+    (pending.notice.kind == :breach) == (pending.notice.size > pending.notice.limits.budget)
+  }
+
   was_in_breach = @is_in_breach()
   if limits.is_breached(measurement.size, was_in_breach) != was_in_breach {
     notice = Notice {

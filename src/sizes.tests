@@ -44,3 +44,23 @@ test "a damaged input is read or refused" (position: u16, new_byte: u8) {
 
   expect sizes.size >= 1
 }
+
+type SymbolName = start | main | init
+
+test "any sizes read back as they were written" (
+  size: ByteCount,
+  symbols: List<(SymbolName, u32)>,
+  is_hex: Bool,
+) {
+  var input = "code {digits_of(size, is_hex)}\nboot 7\n", expected = Measurement { size }
+  for (name, bytes) in symbols {
+    input.add("code {digits_of(bytes, is_hex)} {name.name}\n")
+    expected.symbols.get_or_insert(name.name, 0) += bytes
+  }
+
+  expect parse(input) == Map.of_pairs([("code", expected), ("boot", Measurement { size: 7 })])
+}
+
+fn digits_of(size: ByteCount, is_hex: Bool) -> Text {
+  if is_hex { "0x{size.hex(16)}" } else { "{size}" }
+}

@@ -39,3 +39,10 @@ test "a damaged file isn't taken for an empty one" {
   io.save("state/main.json", each("", "\{\}", good[..40], good.replace(`"breach"`, `"recovery"`)))
   expect file.load() fails Damaged { .. }
 }
+
+// A state that was saved and then refused as damaged would stop every later run on its branch.
+test "any state reads back as it was saved" (branch: Branch) {
+  file = open("state", "main")
+  with StateFile = file { expect StateFile.save(branch) is :saved }
+  expect file.load() == branch
+}
