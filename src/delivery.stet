@@ -92,8 +92,9 @@ pub fn deliver(edit branch: Branch, branch_name: Str, config: Config) -> List<At
 
   // No mail is lost, and no commit or standing changes, in any state that a crash could leave.
   claim before StateFile.save(saved) { loses_no_mail(saved, old branch, config) }
-  claim loses_no_mail(branch, old branch, config)
   claim if succeeds { is_saved(branch) }
+  claim branch.commits == (old branch).commits
+  claim every name: Text { branch.is_in_breach(name) == (old branch).is_in_breach(name) }
 
   // Nobody gets another section's mail, one out of order, or one that was marked as theirs already.
   claim before send(titled, name, notice, to) {
@@ -117,6 +118,11 @@ pub fn deliver(edit branch: Branch, branch_name: Str, config: Config) -> List<At
   var attempts = List<Attempt>()
   for name, policy in config.sections {
     invariant loses_no_mail(branch, old branch, config) and is_saved(branch)
+    invariant branch.commits == (old branch).commits
+    invariant every other: Text {
+      branch.is_in_breach(other) == (old branch).is_in_breach(other)
+    }
+
     invariant if all_went_well(attempts) {
       every other, _ in config.sections { _rest.has(other) or has_no_waiting_mail(branch, other) }
     }
@@ -163,6 +169,10 @@ fn deliver_section(
   }
 
   claim if succeeds { is_saved_or_unchanged(branch, old branch) }
+
+  // These mention no calls, so that the proofs in main can use what follows from them.
+  claim branch.differs_only_in(old branch, name)
+  claim branch.is_in_breach(name) == (old branch).is_in_breach(name)
   claim if succeeds and all_went_well(result) { has_no_waiting_mail(branch, name) }
 
   var attempts = List<Attempt>()
@@ -175,6 +185,8 @@ fn deliver_section(
       }
     }
 
+    invariant branch.differs_only_in(old branch, name) and branch.sections.has(name)
+    invariant branch.is_in_breach(name) == (old branch).is_in_breach(name)
     invariant branch.section(name).outbox.size == (old branch).section(name).outbox.size
 
     spec queue = branch.section(name).outbox
@@ -213,6 +225,12 @@ fn deliver_section(
 
   spec was = (old branch).section(name)
   spec marked = branch.section(name)
+
+  // Every mark is true, so a mail that's marked for all its owners has reached them all.
+  prove every i in 0..was.outbox.size {
+    every owner in marked.outbox[i].accepted_for { has_reached(name, was.outbox[i], owner) }
+  }
+
   if branch.record_accepted(name, owners) {
     spec recorded = was.outbox.size - branch.section(name).outbox.size
     prove every i in 0..recorded { marked.outbox[i].is_accepted_for_all(owners) }
