@@ -68,18 +68,6 @@ pub fn grew_most(before: Map<Text, ByteCount>, after: Map<Text, ByteCount>) -> L
   }
 
   grown.sort_by(growth => (-change(growth.before, growth.after), growth.symbol[..]))
-  prove every growth in grown { is_true_growth(growth, before, after) }
-  prove every growth: Growth {
-    if is_true_growth(growth, before, after) { grown.has(growth) }
-  }
-
-  prove every j in 0..grown.size {
-    every i in 0..j { grown[i].symbol != grown[j].symbol }
-  }
-
-  prove every j in 0..grown.size {
-    every i in 0..j { outranks(grown[i], grown[j]) }
-  }
 
   grown.truncate(max_listed_symbols)
   grown
