@@ -20,7 +20,8 @@
 - A changed budget or margin counts from the next new commit, and can itself start or end a breach.
 - A margin larger than its budget is refused, since the section could never recover.
 - A breach mail lists at most ten symbols, and only those that grew. If the commit before gave no symbols, or there was none, it lists the largest.
-- A waiting mail goes to whoever owns the section when it's sent. So an owner who's added during a breach may get only the recovery.
+- A waiting mail goes to whoever owns the section when it's sent. So an owner who's added during a breach may get only the recovery, and one who's taken out and put back misses the mails that were settled meanwhile.
+- Owners whose addresses differ only in the case of the domain get one copy between them.
 - A section that's taken out of the config keeps its state, and its waiting mail isn't sent unless it comes back. Its growth is then measured from the last commit at which it had a budget.
 - A damaged state file is never replaced. Deleting it starts that branch afresh.
 - Runs on the same branch take turns, by a `.lock` file beside its state file.

@@ -35,7 +35,7 @@ size -A firmware.elf | awk 'NF == 3 && $2 ~ /^[0-9]+$/ { print $1, $2 }' > sizes
 nm -f sysv firmware.elf | awk -F'|' '$5 ~ /[0-9a-f]/ && $7 !~ /^\*/ { print $7, "0x" $5, $1 }' >> sizes.txt
 ```
 
-To send mail, set `SMTP` to the relay's `HOST:PORT`, and `SMTP_LOGIN` to `USER:PASSWORD@HOST` if it needs a login. TLS is required, unless the relay is on the same machine and you pass `--no-tls`.
+To send mail, set `SMTP` to the relay's `HOST:PORT`, and `SMTP_LOGIN` to `USER:PASSWORD@HOST` if it needs a login. TLS is required, unless the relay is on the same machine and you pass `--no-tls`. If the relay's certificate comes from your own authority, set `SSL_CERT_FILE` to that authority's PEM file.
 
 | Exit code | Meaning |
 |-|-|
@@ -48,17 +48,30 @@ If a run is killed as it sends, or the relay doesn't confirm a mail, an owner ca
 
 ## What's checked
 
-Proved:
-- The mails that are queued for a section alternate between breach and recovery, starting with a breach, and one is queued exactly when a breach starts or ends.
+Proved, about a commit:
+- The mails that are queued for a section alternate between breach and recovery, starting with a breach.
 - Once a new commit is handled, a section is in breach exactly if it's over budget, or was in breach and is still above its budget minus the margin.
-- Handling a commit that the branch has seen changes nothing.
+- A section gets one more queued mail if that starts or ends a breach, and none otherwise. The mail has that commit, its size and the section's limits. A section that isn't in the config isn't touched.
+- Handling a commit that the branch has seen changes nothing, and a commit only counts as seen once it has been handled.
+- A breach mail's symbols are the ten that grew most, or all that grew if there are fewer, in order and with their true sizes. They're compared with the last commit that was handled for that section, whether or not it sent mail.
 - The change between two sizes is exact, and no arithmetic in the program's own code overflows.
-- Each symbol that's picked for a breach mail grew, and has its true sizes before and after.
-- A mail leaves its section's queue only when it's marked as accepted for every owner. No mail is sent unless the last save of the state worked.
+
+Proved, about a run:
+- It handles its commit at most once, on the state that it loaded, and delivers from the result. Nothing else saves the state or uses the network.
+- In every state that it saves, a mail has left its queue only if the relay accepted it for every owner in the config, in this run or as the loaded state says. The other mails keep their order and contents, and are marked as accepted only for owners that they've reached. Delivery changes no seen commit and no section's standing.
+- No mail is sent unless the last save of the state worked.
+- A mail is only addressed to owners of its section who have all its earlier waiting mails, and who didn't have this one when the run began.
+- If delivery finishes, its final state has been saved, and the exit code is 0 only if no section in the config has mail waiting.
+
+The proofs start from the config, the sizes and the state as they were read. They stop where a state is handed over to be written, and where a mail's facts are handed over to be worded and sent. They take the mail library's word for whom the relay accepted.
 
 Only tested:
-- That the queued mails reach each owner in order, and are marked as accepted and recorded in the state file only after the relay took them. The tests compare the command with a model, and run it with kills, power cuts, disk and network faults, and other runs at the same time.
-- Reading the config, the sizes and the state file, the ranking of symbols, and the wording of the mails.
+- That the mails really reach each owner, and that an owner who has one gets no second copy while another is refused. The tests compare the program with a model, on two branches and two sections, as budgets and owners change and the relay is down or refuses some owners.
+- That the state file survives kills, power cuts, disk and network faults, and other runs at the same time.
+- Reading the options, the config and the sizes, writing and reading the state file, the wording of the mails, and the exit codes 2 and 3.
+- Sending to a real relay: in plain text, by STARTTLS, and with a login. A relay with no TLS, or with a certificate that's untrusted or for another host, gets neither the password nor the mail. TLS from the start, which port 465 uses, isn't tested.
 - A million symbols on a branch with 100,000 commits, which takes under a second a run.
 
-A state file is checked on every read for queued mails that don't alternate.
+Checked at run time: on every read, a state file is checked for queued mails that don't alternate.
+
+The scripts in test/ need `python3` and `openssl`.
