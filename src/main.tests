@@ -92,6 +92,16 @@ test "a section that gets a budget waits for the next new commit" with scenarios
   })
 }
 
+// A linker script can place two sections of one name, and `size -A` then lists both.
+test "a section with no budget may be listed twice" with scenarios {
+  with_tool(() => {
+    since = checkpoint()
+    input = "code 1001\n.noinit 4\nboot 0\n.noinit 4\n.noinit 4 flags\n"
+    expect run_command(arguments("c1"), input: input).exit_code == 0
+    expect inbox(since, "ann") == ["breach c1"]
+  })
+}
+
 test "each branch has its own episodes" with scenarios {
   with_tool(() => {
     since = checkpoint()
