@@ -102,6 +102,44 @@ test "a section with no budget may be listed twice" with scenarios {
   })
 }
 
+// Two of these names are close to those that have a budget.
+type OtherSection = code2 | boo | debug
+type OtherSize = zero | small | largest
+data OtherLine { position: u8, section: OtherSection, size: OtherSize, has_symbol: Bool }
+type OtherLines = List<OtherLine> where it.size <= 8
+
+fn OtherLine.text(self) -> Text {
+  size = match @size {
+    :zero => 0
+    :small => 2000
+    :largest => Int.max_value()
+  }
+
+  "{@section.name} {size}{if @has_symbol { " main" } else { "" }}"
+}
+
+test "lines about sections with no budget never change what a run does" (others: OtherLines)
+    with scenarios {
+  with_tool(() => {
+    var lines: List<Text> = ["code 1001", "code 90 main", "boot 50"]
+    expected = run_command(arguments("c1"), input: lines.join("\n"))
+    for other in others {
+      lines.insert(Int(other.position) % (lines.size + 1), other.text())
+    }
+
+    // A symbol has to come after its section.
+    for section in OtherSection.all {
+      if others.any(other => other.section == section and other.has_symbol) {
+        lines.insert(0, "{section.name} 1")
+      }
+    }
+
+    command = arguments("c1").replace("--state state", "--state second")
+    expect run_command(command, input: lines.join("\n")) == expected and expected.exit_code == 0
+    expect read_file("second/main.json") == read_file("state/main.json")
+  })
+}
+
 test "each branch has its own episodes" with scenarios {
   with_tool(() => {
     since = checkpoint()
