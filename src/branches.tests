@@ -6,7 +6,7 @@ const two_sections = """
   """
 
 fn Branch.build(edit self, commit: Str, measured: Str, budgets: Str = two_sections) {
-  @handle(commit, sizes.parse(measured), config.parse(budgets))
+  @handle(commit, sizes.parse(measured, ["code", "boot", "data", "debug"]), config.parse(budgets))
 }
 
 test "each section has its own breach, and one with no budget is ignored" {

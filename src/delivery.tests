@@ -48,7 +48,7 @@ fn is_breach(letter: Letter) -> Bool { letter.subject.contains("Size breach") }
 fn run(commit: Str, size: Int, config_text: Str = budgets) {
   settings = config.parse(config_text)
   var branch = copy StateFile.saved
-  branch.handle(commit, sizes.parse("code {size}"), settings)
+  branch.handle(commit, sizes.parse("code {size}", ["code"]), settings)
   _ = deliver(edit branch, "main", settings)
 }
 
@@ -151,7 +151,7 @@ test "the mails match the model, as the config changes and owners are refused" (
     settings = config.parse(expected.config())
     var branch = Branch.new()
     if files.get(name) is some(saved) { branch = json.decode_saved<Branch>(saved) }
-    branch.handle(build.commit.name, sizes.parse(build.sizes()), settings)
+    branch.handle(build.commit.name, sizes.parse(build.sizes(), settings.sections.keys()), settings)
     attempts = deliver(edit branch, name, settings)
     files[name] = json.encode(StateFile.saved)
 

@@ -63,8 +63,8 @@ fn read_config(file: cli.File) -> Config {
   }
 }
 
-fn read_sizes(file: cli.File?) -> Sizes {
-  sizes.parse(io.reader_or_stdin(file?.path()).read_all()) catch e {
+fn read_sizes(file: cli.File?, budgets: Config) -> Sizes {
+  sizes.parse(io.reader_or_stdin(file?.path()).read_all(), budgets.sections.keys()) catch e {
     fail match e {
       io.Error(reason) => bad_input("{reason}")
       BadLine(bad) => bad_input("line {bad.number} of the sizes: {bad.problem.message}")
@@ -102,7 +102,7 @@ fn run(options: Options) -> u8 {
   }
 
   budgets = read_config(options.config)
-  measured = read_sizes(options.sizes)
+  measured = read_sizes(options.sizes, budgets)
   relay = relays.from_env(budgets.sender, uses_tls: not options.no_tls) catch e {
     fail bad_input(e.message)
   }

@@ -22,22 +22,32 @@ pub data BadLine { number: Int, problem: Problem }
 
 const blank = ascii_set(" \t")
 
-pub fn parse(input: [u8]) -> Sizes {
-  var sizes: Sizes = Map()
+// Returns the sizes of the sections in `budgeted`. The others' lines only have to be well formed.
+pub fn parse(input: [u8], budgeted: [Text]) -> Sizes {
+  var sizes: Sizes = Map(), ignored = Set<Text>()
   for index, line in input.split('\n').list() {
-    add_line(edit sizes, line) catch problem { fail BadLine { number: index + 1, problem } }
+    add_line(edit sizes, edit ignored, budgeted, line) catch problem {
+      fail BadLine { number: index + 1, problem }
+    }
   }
 
   sizes
 }
 
-fn add_line(edit sizes: Sizes, line: [u8]) {
+fn add_line(edit sizes: Sizes, edit ignored: Set<Text>, budgeted: [Text], line: [u8]) {
   text = line.utf8() else fail Problem.not_utf8
   if text.is_blank() { return }
 
   (section, rest) = first_word(text.trim())
   (digits, symbol) = first_word(rest)
   size = parse_size(digits) else fail Problem.bad_size
+  if not budgeted.has(section) {
+    // A symbol whose section is misspelled would otherwise go missing from the mails.
+    if not symbol.is_empty() and not ignored.has(section) { fail Problem.unknown_section }
+    ignored.add(section)
+    return
+  }
+
   if symbol.is_empty() {
     if sizes.has(section) { fail Problem.repeated_section }
     sizes[section] = Measurement { size }

@@ -1,5 +1,8 @@
+fn read_sizes(input: [u8]) -> Sizes { parse(input, [".text", ".boot", "code", "boot", "a", "b"]) }
+
 test "reads sections and their symbols, in decimal or hex" {
-  sizes = parse(".text 1000\r\n\n  .boot\t0x1F0\n.text 0x10 main\n.text  7  operator new(int) ")
+  sizes =
+    read_sizes(".text 1000\r\n\n  .boot\t0x1F0\n.text 0x10 main\n.text  7  operator new(int) ")
   expect sizes == Map.of_pairs([
     (
       ".text",
@@ -10,34 +13,40 @@ test "reads sections and their symbols, in decimal or hex" {
 }
 
 test "symbols that share a name are added up within their section" {
-  sizes = parse("a 9\nb 9\na 2 init\nb 1 init\na 3 init\n")
+  sizes = read_sizes("a 9\nb 9\na 2 init\nb 1 init\na 3 init\n")
   expect sizes.get("a")?.symbols.get("init") == 5
   expect sizes.get("b")?.symbols.get("init") == 1
 }
 
 test "the largest size is read exactly" {
-  expect parse("a 9223372036854775807").get("a")?.size == Int.max_value()
+  expect read_sizes("a 9223372036854775807").get("a")?.size == Int.max_value()
 }
 
 test "a size that isn't a whole number of bytes in range is refused" {
   size = each("", "-1", "+1", "1.5", "4K", "0x", "9223372036854775808", "0x8000000000000000")
-  expect parse("a 1\nb {size}") fails BadLine { number: 2, problem: :bad_size }
+  expect read_sizes("a 1\nb {size}") fails BadLine { number: 2, problem: :bad_size }
 }
 
 test "each other mistake is reported with its line" {
-  expect parse("a 1\n\na 1") fails BadLine { number: 3, problem: :repeated_section }
-  expect parse("a 1 main") fails BadLine { number: 1, problem: :unknown_section }
-  expect parse(concat(["a 1\n", [u8(0xff)]])) fails BadLine { number: 2, problem: :not_utf8 }
-  expect parse("a 1\na 9223372036854775807 f\na 1 f") fails BadLine {
+  expect read_sizes("a 1\n\na 1") fails BadLine { number: 3, problem: :repeated_section }
+  expect read_sizes("a 1 main") fails BadLine { number: 1, problem: :unknown_section }
+  expect read_sizes(concat(["a 1\n", [u8(0xff)]])) fails BadLine { number: 2, problem: :not_utf8 }
+  expect read_sizes("a 1\na 9223372036854775807 f\na 1 f") fails BadLine {
     number: 3,
     problem: :symbol_too_large,
   }
 }
 
+test "a section with no budget is left out, but its lines have to be well formed" {
+  expect read_sizes("other 1\nother 2\nother 1 f\na 3").keys() == ["a"]
+  expect read_sizes("a 1\nother many") fails BadLine { number: 2, problem: :bad_size }
+  expect read_sizes(".text 1\ntext 1 main") fails BadLine { number: 2, problem: :unknown_section }
+}
+
 test "a damaged input is read or refused" (position: u16, new_byte: u8) {
   var input = copy ".text 0x100\n.text 16 größe\n.boot 7\n".bytes
   input[Int(position) % input.size] = new_byte
-  sizes = parse(input) catch e {
+  sizes = read_sizes(input) catch e {
     expect 1 <= e.number <= 4
     return
   }
@@ -58,7 +67,7 @@ test "any sizes read back as they were written" (
     expected.symbols.get_or_insert(name.name, 0) += bytes
   }
 
-  expect parse(input) == Map.of_pairs([("code", expected), ("boot", Measurement { size: 7 })])
+  expect read_sizes(input) == Map.of_pairs([("code", expected), ("boot", Measurement { size: 7 })])
 }
 
 fn digits_of(size: ByteCount, is_hex: Bool) -> Text {

@@ -9,8 +9,8 @@ fn breached_branch() -> Branch {
     `{"sender": "ci@fw.test", "sections": {"code": {"budget": 9, "margin": 1, "owners": ["a@fw.test"]}}}`
   )
   var branch = Branch.new()
-  branch.handle("c1", sizes.parse("code 5\ncode 5 main"), budgets)
-  branch.handle("c2", sizes.parse("code 9223372036854775807\ncode 7 main"), budgets)
+  branch.handle("c1", sizes.parse("code 5\ncode 5 main", ["code"]), budgets)
+  branch.handle("c2", sizes.parse("code 9223372036854775807\ncode 7 main", ["code"]), budgets)
   branch
 }
 
