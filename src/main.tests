@@ -2,8 +2,8 @@
 import json
 import tasks
 import server/scenarios {
-  Checkpoint, CommandResult, check_concurrent, checkpoint, mail_relay_address, read_file,
-  run_command, set_disk_fault, set_peer, write_file,
+  Checkpoint, CommandResult, check_concurrent, checkpoint, mail_relay_address, peer_address,
+  read_file, run_command, set_disk_fault, set_peer, write_file,
 }
 import ./model { Build, Delivery, Model, Owner }
 
@@ -165,6 +165,22 @@ test "mail waits while the relay is down, and still names its own commit" with s
     set_peer("smtp", :ok)
     expect build("c2", 900).exit_code == 0
     expect inbox(since, "ann") == ["breach c1", "recovery c2"]
+  })
+}
+
+test "a relay that never greets is waited for once, however many sections have mail"
+    with scenarios {
+  // An HTTP server takes the connection, and then waits for the client to speak first.
+  silent = peer_address("silent").trim_prefix("http://")
+  with_tool(() => {
+    since = checkpoint()
+    started = Clock.monotonic()
+    expect run_command("SMTP={silent} {arguments("c1")}", input: "code 1001\nboot 51\n").exit_code
+      == 1
+    expect Clock.monotonic() - started < 40s
+
+    expect build("c1", 1001, 51).exit_code == 0
+    expect inbox(since, "ann") == ["breach c1"] and inbox(since, "cy") == ["breach c1"]
   })
 }
 
