@@ -5,6 +5,7 @@ import email.policy
 import json
 import os
 import socketserver
+import ssl
 import subprocess
 import threading
 
@@ -15,12 +16,25 @@ class Session(socketserver.StreamRequestHandler):
     def reply(self, text):
         self.connection.sendall(text.encode() + b"\r\n")
 
+    def misbehaves(self, step):
+        trigger, reply = self.server.trouble
+        if trigger is None or not step.startswith(trigger):
+            return False
+        if reply:
+            self.reply(reply)
+        return True
+
     def handle(self):
         relay, recipients, is_encrypted, is_signed_in = self.server, [], False, False
+        relay.connections += 1
+        if self.misbehaves("greeting"):
+            return
         self.reply("220 ready")
         while line := self.rfile.readline():
             verb = line.split()[0].upper().decode()
             relay.commands.append((verb, is_encrypted))
+            if self.misbehaves(line.decode()):
+                return
             if verb == "EHLO":
                 # A login is offered even without TLS, to tempt the program.
                 offers_tls = relay.tls and not is_encrypted
@@ -67,6 +81,9 @@ class Relay(socketserver.TCPServer):
         self.hangs_up = False  # Whether it takes a mail and then doesn't confirm it.
         self.tls = None  # The ssl.SSLContext for STARTTLS, if it offers that.
         self.login = None  # The user and password, if it needs a login.
+        # "greeting" or the start of a command at which it hangs up, and any reply that it gives first.
+        self.trouble = (None, None)
+        self.connections = 0
         self.received = []
         self.commands = []  # Each verb that it got, and whether that was encrypted.
         threading.Thread(target=self.serve_forever, daemon=True).start()
@@ -88,3 +105,21 @@ def write_config(owners):
     with open("budgets.json", "w") as file:
         text_section = {"budget": 1000, "margin": 100, "owners": owners}
         json.dump({"sender": "ci@fw.test", "sections": {".text": text_section}}, file)
+
+
+def make_certificate(name, *options):
+    subprocess.run(
+        ["openssl", "req", "-x509", "-newkey", "ec", "-pkeyopt", "ec_paramgen_curve:P-256", "-nodes",
+         "-days", "2", "-subj", f"/CN={name}", "-keyout", f"{name}.key", "-out", f"{name}.pem", *options],
+        check=True, capture_output=True,
+    )
+
+
+def server_context(name, authority, host):
+    make_certificate(
+        name, "-CA", f"{authority}.pem", "-CAkey", f"{authority}.key",
+        "-addext", "basicConstraints=CA:FALSE", "-addext", f"subjectAltName={host}",
+    )
+    context = ssl.SSLContext(ssl.PROTOCOL_TLS_SERVER)
+    context.load_cert_chain(f"{name}.pem", f"{name}.key")
+    return context

@@ -2,29 +2,8 @@
 """Has the built program, $PROGRAM, send in its default way: by STARTTLS, with or without a login."""
 import os
 import pathlib
-import ssl
-import subprocess
 
-from loopback import Relay, ann, bob, write_config
-
-
-def make_certificate(name, *options):
-    subprocess.run(
-        ["openssl", "req", "-x509", "-newkey", "ec", "-pkeyopt", "ec_paramgen_curve:P-256", "-nodes",
-         "-days", "2", "-subj", f"/CN={name}", "-keyout", f"{name}.key", "-out", f"{name}.pem", *options],
-        check=True, capture_output=True,
-    )
-
-
-def server_context(name, authority, host):
-    make_certificate(
-        name, "-CA", f"{authority}.pem", "-CAkey", f"{authority}.key",
-        "-addext", "basicConstraints=CA:FALSE", "-addext", f"subjectAltName={host}",
-    )
-    context = ssl.SSLContext(ssl.PROTOCOL_TLS_SERVER)
-    context.load_cert_chain(f"{name}.pem", f"{name}.key")
-    return context
-
+from loopback import Relay, ann, bob, make_certificate, server_context, write_config
 
 make_certificate("trusted")
 make_certificate("stranger")
