@@ -23,5 +23,6 @@
 - A waiting mail goes to whoever owns the section when it's sent. So an owner who's added during a breach may get only the recovery, and one who's taken out and put back misses the mails that were settled meanwhile.
 - Owners whose addresses differ only in the case of the domain get one copy between them.
 - A section that's taken out of the config keeps its state, and its waiting mail isn't sent unless it comes back. Its growth is then measured from the last commit at which it had a budget.
+- If the relay fails before it has been offered a mail, as when it's down, doesn't greet or refuses the login, the run tries no more mail. A failure after that holds up no other section.
 - A damaged state file is never replaced. Deleting it starts that branch afresh.
 - Runs on the same branch take turns, by a `.lock` file beside its state file.

@@ -121,7 +121,7 @@ fn run(options: Options) -> u8 {
   }
 
   var attempts = List<Attempt>()
-  with Mailer = relay, StateFile = file {
+  with Mailer = take relay, StateFile = file {
     attempts = delivery.deliver(edit branch, options.branch, budgets) catch e {
       fail bad_state("the state wasn't saved: {e.reason}")
     }

@@ -12,7 +12,7 @@ import ./letters { Letter }
 // long default, since giving up on that one leads to a second copy.
 const time_limits = mail.Options { command_timeout: 30s }
 
-pub type Relay { smtp: mail.Relay, sender: Email }
+pub type Relay { smtp: mail.Relay, sender: Email, is_out_of_service: Bool = false }
 
 pub table BadSetting | message: Str {
   address            | "SMTP has to be set to the relay's HOST:PORT"
@@ -34,15 +34,29 @@ pub fn from_env(sender: Email, uses_tls: Bool) -> Relay {
 }
 
 pub Relay is Mailer {
-  fn send(self, to: [Email], letter: Letter) -> Mailer.send {
-    match mail.send(@smtp, message(@sender, to, letter), time_limits) {
+  fn send(edit self, to: [Email], letter: Letter) -> Mailer.send {
+    if @is_out_of_service {
+      problems = to.map(owner => "not sent to {owner}: the relay has already failed in this run")
+      return :ok(Receipt { problems })
+    }
+
+    outcome = match mail.send(@smtp, message(@sender, to, letter), time_limits) {
       :accepted(sent)
         | :partly_accepted(sent)
         | :rejected(sent)
         | :outcome_unknown(sent)
-        | :retry(sent) => :ok(receipt_of(to, sent))
+        | :retry(sent) => sent
     }
+
+    @is_out_of_service = would_stop_any_mail(outcome.stage)
+    :ok(receipt_of(to, outcome))
   }
+}
+
+// Whether a send that ended at this step did so before the relay was told anything about the mail.
+// A later failure may be this mail's own, and then giving up on the rest would starve them.
+fn would_stop_any_mail(stage: mail.Stage) -> Bool {
+  stage is :connect | :greeting | :hello | :tls | :sign_in
 }
 
 fn message(sender: Email, to: [Email], letter: Letter) -> smtp.Mail {
