@@ -73,3 +73,7 @@ test "any sizes read back as they were written" (
 fn digits_of(size: ByteCount, is_hex: Bool) -> Text {
   if is_hex { "0x{size.hex(16)}" } else { "{size}" }
 }
+
+test "a byte-order mark isn't part of the first section's name" {
+  expect read_sizes("\u{feff}.text 1001\r\n").get(".text")?.size == 1001
+}
