@@ -77,3 +77,31 @@ fn digits_of(size: ByteCount, is_hex: Bool) -> Text {
 test "a byte-order mark isn't part of the first section's name" {
   expect read_sizes("\u{feff}.text 1001\r\n").get(".text")?.size == 1001
 }
+
+type Gap = space | tab | both
+data LineStyle { has_mark: Bool, indent: Gap?, gap: Gap, padding: Gap?, has_cr: Bool }
+
+table spaces(gap: Gap) -> Str {
+  :space => " "
+  :tab   => "\t"
+  :both  => " \t "
+}
+
+fn LineStyle.write(self, words: [Str]) -> Text {
+  mark = if @has_mark { "\u{feff}" } else { "" }
+  indent = @indent.map(gap => spaces(gap)) else ""
+  padding = @padding.map(gap => spaces(gap)) else ""
+  "{mark}{indent}{words.join(spaces(@gap))}{padding}{if @has_cr { "\r\n" } else { "\n" }}"
+}
+
+// Any line may have been the first of a file, since the sizes are often joined from several.
+test "what can't be seen in a line doesn't change its meaning" (styles: [LineStyle; 4]) {
+  input = styles[0].write(["a", "9"])
+    + styles[1].write([])
+    + styles[2].write(["b", "0x8"])
+    + styles[3].write(["a", "7", "main"])
+  expect read_sizes(input) == Map.of_pairs([
+    ("a", Measurement { size: 9, symbols: Map.of_pairs([("main", 7)]) }),
+    ("b", Measurement { size: 8 }),
+  ])
+}
