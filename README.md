@@ -28,7 +28,7 @@ printf '.text 65776\n.text 900 uart_init\n.rodata 9000\n' |
   out/size-mailer --config budgets.json --state trial --branch main --commit 9fceb02
 ```
 
-A line is `SECTION SIZE`, or `SECTION SIZE SYMBOL` for a symbol in a section that's listed above it. A size is decimal, or hex after `0x`. Every section that has a budget needs exactly one size, and the others are ignored. Symbols are optional, and those that share a name are added up. With GNU binutils, this lists an ELF file:
+The sizes are UTF-8 text. A line is `SECTION SIZE`, or `SECTION SIZE SYMBOL` for a symbol in a section that's listed above it. A size is decimal, or hex after `0x`. Every section that has a budget needs exactly one size, and the others are ignored. Symbols are optional, and those that share a name are added up. With GNU binutils, this lists an ELF file:
 
 ```sh
 size -A firmware.elf | awk 'NF == 3 && $2 ~ /^[0-9]+$/ { print $1, $2 }' > sizes.txt

@@ -20,6 +20,7 @@ pub table Problem  | message: LogLine {
 
 pub data BadLine { number: Int, problem: Problem }
 
+const byte_order_mark = "\u{feff}"
 const blank = ascii_set(" \t")
 
 // Returns the sizes of the sections in `budgeted`. The others' lines only have to be well formed.
@@ -35,7 +36,8 @@ pub fn parse(input: [u8], budgeted: [Text]) -> Sizes {
 }
 
 fn add_line(edit sizes: Sizes, edit ignored: Set<Text>, budgeted: [Text], line: [u8]) {
-  text = line.utf8() else fail Problem.not_utf8
+  // Any line can begin with a mark, since the sizes may have been joined from several files.
+  text = line.utf8()?.trim_prefix(byte_order_mark) else fail Problem.not_utf8
   if text.is_blank() { return }
 
   (section, rest) = first_word(text.trim())
