@@ -35,21 +35,34 @@ pub fn from_env(sender: Email, uses_tls: Bool) -> Relay {
 
 pub Relay is Mailer {
   fn send(edit self, to: [Email], letter: Letter) -> Mailer.send {
+    // The mail goes out at most once, to these owners, and only the relay's word marks it as
+    // theirs.
+    claim mail.send.calls.size <= 1
+    claim before mail.send(_, written, _) { written == message(old @sender, to, letter) }
+    claim if result is :ok(receipt) {
+      every owner in receipt.accepted_for {
+        last mail.send returned answer and was_accepted_for(details_of(answer), to, owner)
+      }
+    }
+
     if @is_out_of_service {
       problems = to.map(owner => "not sent to {owner}: the relay has already failed in this run")
       return :ok(Receipt { problems })
     }
 
-    outcome = match mail.send(@smtp, message(@sender, to, letter), time_limits) {
-      :accepted(sent)
-        | :partly_accepted(sent)
-        | :rejected(sent)
-        | :outcome_unknown(sent)
-        | :retry(sent) => sent
-    }
+    sent = details_of(mail.send(@smtp, message(@sender, to, letter), time_limits))
+    @is_out_of_service = would_stop_any_mail(sent.stage)
+    :ok(receipt_of(to, sent))
+  }
+}
 
-    @is_out_of_service = would_stop_any_mail(outcome.stage)
-    :ok(receipt_of(to, outcome))
+fn details_of(take answer: mail.SendResult) -> mail.Receipt {
+  match take answer {
+    :accepted(sent)
+      | :partly_accepted(sent)
+      | :rejected(sent)
+      | :outcome_unknown(sent)
+      | :retry(sent) => sent
   }
 }
 
@@ -77,14 +90,18 @@ fn mailbox(email: Email) -> smtp.Mailbox {
   smtp.Mailbox { name: "", address: smtp.Address.parse(email) else panic("an Email is an address") }
 }
 
+spec fn was_accepted_for(sent: mail.Receipt, to: [Email], owner: Text) -> Bool {
+  any index in 0..to.size {
+    to[index] == owner and sent.recipients.get(index)?.status == :accepted
+  }
+}
+
 fn receipt_of(to: [Email], sent: mail.Receipt) -> Receipt {
   claim result.accounts_for(to)
 
   // An owner counts as reached exactly if the relay accepted the mail, and not if it's in doubt.
   claim every owner: Text {
-    result.accepted_for.has(owner) == any index in 0..to.size {
-      to[index] == owner and sent.recipients.get(index)?.status == :accepted
-    }
+    result.accepted_for.has(owner) == was_accepted_for(sent, to, owner)
   }
 
   var receipt = Receipt {}
