@@ -18,7 +18,7 @@ Give each section a budget and a margin in bytes, and its owners, in budgets.jso
 }
 ```
 
-After each commit, pass the sizes in a file or on standard input. Keep the `--state` folder from one build to the next. To try it, `SMTP=log` prints each mail and counts it as sent, so use a spare folder:
+After each commit, pass the sizes in a file or on standard input. Keep the `--state` folder from one build to the next, and give each image its own, since a commit only counts once in a folder. To try it, `SMTP=log` prints each mail and counts it as sent, so use a spare folder:
 
 ```sh
 export SMTP=log
@@ -44,7 +44,7 @@ To send mail, set `SMTP` to the relay's `HOST:PORT`, and `SMTP_LOGIN` to `USER:P
 | 2 | An option, a setting, the config or the sizes are wrong. Nothing was recorded. |
 | 3 | The state couldn't be read or saved. Mend that, and run the commit again. |
 
-If a run is killed as it sends, or the relay doesn't confirm a mail, an owner can get a second copy with the same Message-ID.
+If a run is killed as it sends, or can't save the state afterward, or the relay doesn't confirm a mail, an owner can get a second copy with the same Message-ID.
 
 ## What's checked
 
@@ -67,6 +67,7 @@ The proofs start from the config, the sizes and the state as they were read. The
 
 Only tested:
 - That the mails really reach each owner, and that an owner who has one gets no second copy while another is refused. The tests compare the program with a model, on two branches and two sections, as budgets and owners change and the relay is down or refuses some owners.
+- That a relay that's out of service is tried once a run, and that trouble with one mail holds up no other section.
 - That the state file survives kills, power cuts, disk and network faults, and other runs at the same time.
 - Reading the options, the config and the sizes, writing and reading the state file, the wording of the mails, and the exit codes 2 and 3.
 - Sending to a real relay: in plain text, by STARTTLS, and with a login. A relay with no TLS, or with a certificate that's untrusted or for another host, gets neither the password nor the mail. TLS from the start, which port 465 uses, isn't tested.
